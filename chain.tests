@@ -14,10 +14,11 @@ fn expect_order(chain: Chain, slots: [Slot]) {
   var previous = head
   for slot in slots {
     expect chain.previous(slot) == previous
+    expect chain.is_before(previous, slot) and not chain.is_before(slot, previous)
     previous = slot
   }
 
-  expect chain.previous(head) == previous
+  expect chain.previous(head) == previous and chain.labels[head] == 0
 }
 
 test "a slot is linked right after its anchor, and can be linked again elsewhere" {
@@ -31,4 +32,64 @@ test "a slot is linked right after its anchor, and can be linked again elsewhere
   expect_order(chain, [1, 3])
   chain.link_after(head, 2)
   expect_order(chain, [2, 1, 3])
+}
+
+// A chain of the slots 1, 2, 3 and so on, with these labels.
+fn labelled(labels: [Label]) -> Chain {
+  var chain = Chain.new()
+  for at in 0..labels.size { chain.link_after(Slot(at), Slot(at + 1)) }
+  for at, label in labels { chain.labels[at + 1] = label }
+  chain
+}
+
+fn Chain.labels_in_order(self) -> List<Label> { @walk().map(slot => @labels[slot]) }
+
+test "nothing is relabelled while there's a free label" {
+  var chain = labelled([16, 18])
+  chain.link_after(1, 3)
+  expect chain.labels_in_order() == [16, 17, 18]
+}
+
+test "only the smallest block that isn't crowded is relabelled" {
+  var pair = labelled([15, 16, 17, 20])
+  pair.link_after(2, 5)
+  expect pair.labels_in_order() == [15, 16, 17, 18, 20]
+
+  // Three slots crowd 16..20, so it takes 16..32, which has four.
+  var crowd = labelled([15, 16, 17, 18, 31, 32])
+  crowd.link_after(3, 7)
+  expect crowd.labels_in_order() == [15, 16, 20, 22, 24, 28, 32]
+}
+
+test "room is made next to a neighbour that's in another block" {
+  var chain = labelled([19, 20])
+  chain.link_after(1, 3)
+  expect chain.labels_in_order() == [16, 18, 20]
+}
+
+test "room is made at the lowest label and at the highest" {
+  var chain = labelled([1, label_count - 1])
+  chain.link_after(head, 3)
+  chain.link_after(2, 4)
+  expect_order(chain, [3, 1, 2, 4])
+  expect chain.labels_in_order() == [1, 2, label_count - 4, label_count - 2]
+}
+
+// The labels start packed against both ends and the middle, so that most steps relabel.
+test "labels keep rising wherever slots are linked and unlinked" (steps: List<(u8, Bool)>) {
+  middle = label_count / 2
+  var chain = labelled([1, 2, middle - 1, middle, label_count - 2, label_count - 1])
+  var model = chain.walk(), unused = Slot(model.size + 1)
+  for (pick, unlinks) in steps {
+    at = Int(pick) % (model.size + 1)
+    if unlinks and at < model.size {
+      chain.unlink(model.remove(at))
+    } else {
+      chain.link_after(if at == 0 { head } else { model[at - 1] }, unused)
+      model.insert(at, unused)
+      unused += 1
+    }
+
+    expect_order(chain, model)
+  }
 }
