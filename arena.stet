@@ -1,0 +1,85 @@
+// Keeps values in numbered slots, and tells a handle to a value from one to a value that's gone.
+// It knows nothing of their order.
+import ./chain { Slot, head, max_slots }
+
+// Each slot has a generation, which goes up when a value is put in and when it's taken out. So it's
+// odd while the slot is in use, and never comes back to that of an old handle. A slot that reaches
+// this one is never used again, since its next value couldn't be taken out without an overflow.
+const retired: u32 = 0xffff_fffe
+
+// Names one item of a list. It takes eight bytes, and can be copied, compared with == and used as a
+// Map's key. Use it only with the list that it came from.
+pub type Handle<T> { internal readonly slot: Slot, generation: u32 }
+
+Handle is Equal
+
+// The item that a handle named has been removed.
+pub data StaleHandle {}
+
+StaleHandle is Shown {
+  fn text(self) -> Text { "the handle's item is no longer in the list" }
+}
+
+// The list has no room for another item.
+pub data Full {}
+
+Full is Shown {
+  fn text(self) -> Text { "the list is full" }
+}
+
+// The generations have a list of their own, so that checking a handle doesn't load its value.
+pub type Arena<T> {
+  slot_limit: Int where 1 <= it <= max_slots,
+  generations: List<u32>,
+  values: List<T?>,
+  vacant: List<Slot>,
+}
+
+// The chain's head counts toward the limit. Its slot never holds a value.
+pub fn Arena.new(slot_limit: Int) -> Arena<T> {
+  require 1 <= slot_limit <= max_slots
+
+  Arena { slot_limit, generations: [0], values: [none], vacant: [] }
+}
+
+pub fn Arena.has(self, handle: Handle<T>) -> Bool {
+  handle.slot < @generations.size
+    and @generations[handle.slot] == handle.generation
+    and handle.generation % 2 == 1
+}
+
+pub fn Arena.slot_of(self, handle: Handle<T>) -> Slot fails StaleHandle {
+  if not @has(handle) { fail StaleHandle {} }
+  handle.slot
+}
+
+// Returns the handle of the value in a slot, or none for the chain's head.
+pub fn Arena.handle_at(self, slot: Slot) -> Handle<T>? {
+  if slot == head { none } else { Handle { slot, generation: @generations[slot] } }
+}
+
+pub fn Arena.value_at(self, slot: Slot) -> edit T {
+  @values[slot] else panic("a slot that's in use has a value")
+}
+
+pub fn Arena.add(edit self, take value: T) -> Handle<T> fails Full {
+  slot = @vacant.pop() else { @add_slot() }
+  @values[slot] = some(value)
+  @generations[slot] += 1
+  Handle { slot, generation: @generations[slot] }
+}
+
+pub fn Arena.remove(edit self, handle: Handle<T>) -> T fails StaleHandle {
+  slot = @slot_of(handle)
+  @generations[slot] += 1
+  if @generations[slot] != retired { @vacant.push(slot) }
+  @values[slot].take() else panic("a slot that's in use has a value")
+}
+
+fn Arena.add_slot(edit self) -> Slot fails Full {
+  slot = @generations.size
+  if slot >= @slot_limit { fail Full {} }
+  @generations.push(0)
+  @values.push(none)
+  Slot(slot)
+}

@@ -1,0 +1,35 @@
+test "a removed value isn't mistaken for the one that takes its slot" {
+  var arena = Arena<Text>.new(max_slots)
+  sun = arena.add("sun")
+  expect arena.remove(sun) == "sun"
+  moon = arena.add("moon")
+  expect moon.slot == sun.slot and moon != sun
+  expect arena.remove(sun) fails StaleHandle {}
+  expect arena.value_at(arena.slot_of(moon)) == "moon" and arena.handle_at(moon.slot) == moon
+}
+
+test "a steady turnover of values needs no more slots" {
+  var arena = Arena<Int>.new(2)
+  for n in 0..1000 { expect arena.remove(arena.add(n)) == n }
+}
+
+test "a full arena refuses a value until another is removed" {
+  var arena = Arena<Int>.new(3)
+  first = arena.add(1)
+  _ = arena.add(2)
+  expect arena.add(3) fails Full {}
+  _ = arena.remove(first)
+  expect arena.has(arena.add(3))
+}
+
+// It takes two billion values to get here, so this starts just short of the limit.
+test "a slot is retired before its generation can wrap around" {
+  var arena = Arena<Int>.new(max_slots)
+  first = arena.add(1)
+  _ = arena.remove(first)
+  arena.generations[first.slot] = retired - 2
+  last = arena.add(2)
+  expect last.slot == first.slot and arena.remove(last) == 2
+  expect arena.add(3).slot != first.slot
+  expect not arena.has(first) and not arena.has(last)
+}
