@@ -1,0 +1,13 @@
+// It would take tens of gigabytes to fill a real list, so this one has a smaller arena.
+test "a full list refuses an item and stays as it was" {
+  var list = OrderList<Text> { arena: Arena.new(3), chain: Chain.new(), size: 0 }
+  sky = list.insert("sky", :back)
+  sun = list.insert("sun", :back)
+  before = copy list
+  expect list.insert("moon", :after(sky)) fails Full {}
+  expect list == before
+
+  _ = list.remove(sun)
+  expect list.last() == sky
+  expect list.get(list.insert("moon", :after(sky))) == "moon"
+}

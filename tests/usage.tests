@@ -1,0 +1,81 @@
+// These tests see only what the package's users do.
+import orderlist { Handle, OrderList, StaleHandle }
+
+fn walk(list: OrderList<Text>) -> Text {
+  var names = List<Text>(), at = list.first()
+  while at is some(handle) {
+    names.push(list.get(handle))
+    at = list.next(handle)
+  }
+
+  names.join(" ")
+}
+
+test "a new list is empty" {
+  list = OrderList<Text>.new()
+  expect list.is_empty() and list.size == 0 and list.first() is none and list.last() is none
+}
+
+test "an item goes where it's inserted" {
+  var list = OrderList<Text>.new()
+  hill = list.insert("hill", :back)
+  sky = list.insert("sky", :front)
+  tree = list.insert("tree", :back)
+  sun = list.insert("sun", :before(hill))
+  _ = list.insert("house", :after(hill))
+  expect walk(list) == "sky sun hill house tree" and list.size == 5
+  expect list.last() == tree and list.previous(sun) == sky and list.previous(sky) is none
+  expect list.is_before(sun, hill) and not list.is_before(hill, sun)
+  expect list.compare(sky, tree) == :earlier and list.compare(tree, sky) == :later
+}
+
+test "an item isn't before itself" {
+  var list = OrderList<Text>.new()
+  sky = list.insert("sky", :back)
+  expect not list.is_before(sky, sky) and list.compare(sky, sky) == :same
+}
+
+test "every call with a removed item's handle is refused, even once its slot is reused" {
+  var list = OrderList<Text>.new()
+  sky = list.insert("sky", :back)
+  sun = list.insert("sun", :back)
+  expect list.remove(sun) == "sun"
+  if each(false, true) { _ = list.insert("moon", :back) }
+  before = walk(list)
+
+  expect not list.has(sun)
+  expect list.get(sun) fails StaleHandle {}
+  expect list.next(sun) fails StaleHandle {}
+  expect list.previous(sun) fails StaleHandle {}
+  expect list.is_before(sun, sky) fails StaleHandle {}
+  expect list.is_before(sky, sun) fails StaleHandle {}
+  expect list.compare(sun, sun) fails StaleHandle {}
+  expect list.insert("cloud", :before(sun)) fails StaleHandle {}
+  expect list.insert("cloud", :after(sun)) fails StaleHandle {}
+  expect list.remove(sun) fails StaleHandle {}
+  expect walk(list) == before
+}
+
+test "a value can be changed in place, and a handle can be a key" {
+  var list = OrderList<Text>.new(), notes = Map<Handle<Text>, Text>()
+  sky = list.insert("sky", :back)
+  notes[sky] = "blue"
+  list.get(sky).add("line")
+  expect walk(list) == "skyline" and notes.get(sky) == "blue"
+}
+
+unique type Ticket { number: Int }
+
+test "a value can be optional, borrowed or impossible to copy" {
+  var optionals = OrderList<Int?>.new()
+  nothing = optionals.insert(none, :back)
+  expect optionals.has(nothing) and optionals.remove(nothing) is none
+
+  sentence = "blue sky"
+  var words = OrderList<Str>.new()
+  expect words.get(words.insert(sentence[5..], :back)) == "sky"
+
+  var tickets = OrderList<Ticket>.new()
+  ticket = tickets.insert(Ticket { number: 7 }, :back)
+  expect tickets.remove(ticket).number == 7
+}
