@@ -50,6 +50,17 @@ pub fn OrderList.insert(edit self, take value: T, place: Place<T>) -> Handle<T>
   handle
 }
 
+// Moves an item, in amortised logarithmic time. An item that's moved before or after itself stays
+// where it is.
+pub fn OrderList.move(edit self, handle: Handle<T>, place: Place<T>) fails StaleHandle {
+  slot = @arena.slot_of(handle)
+  anchor = @slot_before(place)
+  if anchor == slot { return }
+
+  @chain.unlink(slot)
+  @chain.link_after(anchor, slot)
+}
+
 // Removes an item and returns its value, in constant time.
 pub fn OrderList.remove(edit self, handle: Handle<T>) -> T fails StaleHandle {
   value = @arena.remove(handle)

@@ -29,6 +29,32 @@ test "an item goes where it's inserted" {
   expect list.compare(sky, tree) == :earlier and list.compare(tree, sky) == :later
 }
 
+test "a moved item keeps its handle" {
+  var list = OrderList<Text>.new()
+  sky = list.insert("sky", :back)
+  sun = list.insert("sun", :back)
+  hill = list.insert("hill", :back)
+  list.move(sky, :back)
+  expect walk(list) == "sun hill sky" and list.is_before(hill, sky)
+  list.move(hill, :front)
+  expect walk(list) == "hill sun sky"
+  list.move(sky, :before(sun))
+  expect walk(list) == "hill sky sun"
+  list.move(hill, :after(sky))
+  expect walk(list) == "sky hill sun" and list.get(hill) == "hill" and list.size == 3
+}
+
+test "an item that's moved to where it is stays there" {
+  var list = OrderList<Text>.new()
+  sky = list.insert("sky", :back)
+  sun = list.insert("sun", :back)
+  hill = list.insert("hill", :back)
+  list.move(sun, each(:before(sun), :after(sun), :after(sky), :before(hill)))
+  list.move(sky, :front)
+  list.move(hill, :back)
+  expect walk(list) == "sky sun hill"
+}
+
 test "an item isn't before itself" {
   var list = OrderList<Text>.new()
   sky = list.insert("sky", :back)
@@ -52,6 +78,10 @@ test "every call with a removed item's handle is refused, even once its slot is 
   expect list.compare(sun, sun) fails StaleHandle {}
   expect list.insert("cloud", :before(sun)) fails StaleHandle {}
   expect list.insert("cloud", :after(sun)) fails StaleHandle {}
+  expect list.move(sun, :front) fails StaleHandle {}
+  expect list.move(sun, :after(sun)) fails StaleHandle {}
+  expect list.move(sky, :before(sun)) fails StaleHandle {}
+  expect list.move(sky, :after(sun)) fails StaleHandle {}
   expect list.remove(sun) fails StaleHandle {}
   expect walk(list) == before
 }
