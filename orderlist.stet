@@ -95,6 +95,31 @@ pub fn OrderList.previous(self, handle: Handle<T>) -> Handle<T>? fails StaleHand
   @arena.handle_at(@chain.previous(@arena.slot_of(handle)))
 }
 
+// Every item's handle, from the front, as in `for handle in list.handles()`.
+pub fn OrderList.handles(self) -> Handles<T> { Handles { list: self, visited: head } }
+
+// Every item's value, from the front. The values aren't copied.
+pub fn OrderList.values(self) -> Values<T> { Values { handles: @handles() } }
+
+pub type Handles<T> { list: read OrderList<T>, visited: Slot }
+
+pub Handles<T> is Iterator {
+  fn next(edit self) -> Handle<T>? {
+    handle = try @list.arena.handle_at(@list.chain.next(@visited))
+    @visited = handle.slot
+    handle
+  }
+}
+
+pub type Values<T> { handles: Handles<T> }
+
+pub Values<T> is Iterator {
+  fn next(edit self) -> read T? {
+    handle = try @handles.next()
+    @handles.list.arena.value_at(handle.slot)
+  }
+}
+
 // The slot that an item follows once it's put in this place.
 fn OrderList.slot_before(self, place: Place<T>) -> Slot fails StaleHandle {
   match place {

@@ -90,6 +90,8 @@ fn Trial.expect_same_walk(self) {
   }
 
   expect at is none and @list.last() == previous
+  expect @list.handles().list() == @model.map(number => @handles[number])
+  expect @list.values().map(value => copy value) == @model
 }
 
 fn Trial.expect_same_comparisons(self) {

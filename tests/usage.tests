@@ -1,19 +1,12 @@
 // These tests see only what the package's users do.
 import orderlist { Handle, OrderList, StaleHandle }
 
-fn walk(list: OrderList<Text>) -> Text {
-  var names = List<Text>(), at = list.first()
-  while at is some(handle) {
-    names.push(list.get(handle))
-    at = list.next(handle)
-  }
-
-  names.join(" ")
-}
+fn walk(list: OrderList<Text>) -> Text { list.values().map(name => copy name).join(" ") }
 
 test "a new list is empty" {
   list = OrderList<Text>.new()
   expect list.is_empty() and list.size == 0 and list.first() is none and list.last() is none
+  expect list.handles().count() == 0 and list.values().count() == 0
 }
 
 test "an item goes where it's inserted" {
@@ -86,6 +79,13 @@ test "every call with a removed item's handle is refused, even once its slot is 
   expect walk(list) == before
 }
 
+test "an iterator that has ended doesn't start again" {
+  var list = OrderList<Text>.new()
+  sky = list.insert("sky", :back)
+  var handles = list.handles()
+  expect handles.next() == sky and handles.next() is none and handles.next() is none
+}
+
 test "a value can be changed in place, and a handle can be a key" {
   var list = OrderList<Text>.new(), notes = Map<Handle<Text>, Text>()
   sky = list.insert("sky", :back)
@@ -107,5 +107,6 @@ test "a value can be optional, borrowed or impossible to copy" {
 
   var tickets = OrderList<Ticket>.new()
   ticket = tickets.insert(Ticket { number: 7 }, :back)
+  for held in tickets.values() { expect held.number == 7 }
   expect tickets.remove(ticket).number == 7
 }
