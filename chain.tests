@@ -1,3 +1,5 @@
+import random
+
 // The slots that follow the head, found by walking the links.
 fn Chain.walk(self) -> List<Slot> {
   var slots = List<Slot>(), slot = @next(head)
@@ -91,5 +93,55 @@ test "labels keep rising wherever slots are linked and unlinked" (steps: List<(u
     }
 
     expect_order(chain, model)
+  }
+}
+
+// Links a slot, and returns the size of the block that had to be counted and spread for it.
+fn Chain.link_counting_work(edit self, anchor: Slot, slot: Slot) -> Int {
+  work = if @gap_after(anchor) < 2 { @roomy_block_around(anchor).count } else { 0 }
+  @link_after(anchor, slot)
+  work
+}
+
+type Attack = after_oldest | before_oldest | after_newest | narrower_side | either_side
+
+fn Chain.anchor_for(self, attack: Attack, newest: Slot, edit rng: random.Rng) -> Slot {
+  previous = @previous(newest)
+  match attack {
+    :after_oldest => 1
+    :before_oldest => @previous(1)
+    :after_newest => newest
+    :narrower_side => if @gap_after(previous) < @gap_after(newest) { previous } else { newest }
+    :either_side => if rng.below(2) == 0 { previous } else { newest }
+  }
+}
+
+// The bound is the one that chain.stet argues for. Once the chain has its size, each step moves
+// the slot that has been still the longest.
+test "crowding one spot relabels at most 4 log2(n) + 2 slots for each insert or move" {
+  attack = each(Attack.all)
+  log_size = each(4, 10, 16)
+  moving_count = (1 << log_size) - 3
+
+  var chain = Chain.new(), rng = random.new(1), newest: Slot = 2, work = 0
+  chain.link_after(head, 1)
+  chain.link_after(head, 2)
+  for done in 0..1 << 17 {
+    slot = Slot(3 + done % moving_count)
+    if done >= moving_count { chain.unlink(slot) }
+    work += chain.link_counting_work(chain.anchor_for(attack, newest, edit rng), slot)
+    newest = slot
+    expect work <= (done + 1) * (4 * log_size + 2)
+  }
+
+  expect work > 0 or log_size == 4
+  expect chain.labels_in_order().is_sorted()
+}
+
+test "a chain that grows at its ends isn't relabelled" {
+  var chain = Chain.new()
+  for n in 1..=10_000 {
+    anchor = if n % 2 == 0 { head } else { chain.previous(head) }
+    expect chain.link_counting_work(anchor, Slot(n)) == 0
   }
 }
