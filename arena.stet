@@ -34,10 +34,23 @@ pub type Arena<T> {
   values: List<T?>,
   vacant: List<Slot>,
 }
+  claim 1 <= @generations.size <= @slot_limit and @values.size == @generations.size
+  claim @generations[head] == 0
+  claim every slot, generation in @generations {
+    generation <= retired and (@values[slot] is not none) == (generation % 2 == 1)
+  }
+  // The vacant list has only slots that can take a value, and has none of them twice.
+  claim every slot in @vacant {
+    head < slot < @generations.size and @generations[slot] % 2 == 0 and @generations[slot] < retired
+  }
+  claim every j in 0..@vacant.size {
+    every i in 0..j { @vacant[i] != @vacant[j] }
+  }
 
 // The chain's head counts toward the limit. Its slot never holds a value.
 pub fn Arena.new(slot_limit: Int) -> Arena<T> {
   require 1 <= slot_limit <= max_slots
+  claim every handle: Handle<T> { not result.has(handle) }
 
   Arena { slot_limit, generations: [0], values: [none], vacant: [] }
 }
@@ -63,23 +76,62 @@ pub fn Arena.value_at(self, slot: Slot) -> edit T {
 }
 
 pub fn Arena.add(edit self, take value: T) -> Handle<T> fails Full {
-  slot = @vacant.pop() else { @add_slot() }
+  claim fails == (old self).is_full()
+  claim if fails { identical(self, old self) }
+  claim if succeeds {
+    result.slot != head
+      and not (old self).is_in_use(result.slot)
+      and not (old self).has_expired(result)
+  }
+
+  claim if succeeds { identical(@value_of(result), some(old value)) }
+  claim if succeeds { @keeps_all_but(result, old self) }
+
+  if @vacant.is_empty() { @add_slot() }
+  slot = @vacant.pop() else panic("a slot is vacant")
   @values[slot] = some(value)
   @generations[slot] += 1
   Handle { slot, generation: @generations[slot] }
 }
 
 pub fn Arena.remove(edit self, handle: Handle<T>) -> T fails StaleHandle {
+  claim succeeds == (old self).has(handle)
+  claim if fails { identical(self, old self) }
+  claim if succeeds { identical(some(result), (old self).value_of(handle)) }
+  claim if succeeds { @has_expired(handle) and @keeps_all_but(handle, old self) }
+
   slot = @slot_of(handle)
   @generations[slot] += 1
   if @generations[slot] != retired { @vacant.push(slot) }
   @values[slot].take() else panic("a slot that's in use has a value")
 }
 
-fn Arena.add_slot(edit self) -> Slot fails Full {
-  slot = @generations.size
-  if slot >= @slot_limit { fail Full {} }
+fn Arena.add_slot(edit self) fails Full {
+  if @generations.size >= @slot_limit { fail Full {} }
+  @vacant.push(Slot(@generations.size))
   @generations.push(0)
   @values.push(none)
-  Slot(slot)
+}
+
+pub spec fn Arena.is_full(self) -> Bool { @vacant.is_empty() and @generations.size == @slot_limit }
+
+pub spec fn Arena.is_in_use(self, slot: Slot) -> Bool {
+  slot < @generations.size and @generations[slot] % 2 == 1
+}
+
+pub spec fn Arena.value_of(self, handle: Handle<T>) -> T? {
+  if @has(handle) { @values[handle.slot] } else { none }
+}
+
+// Whether a handle's slot has moved on to a later generation.
+pub spec fn Arena.has_expired(self, handle: Handle<T>) -> Bool {
+  handle.slot < @generations.size and handle.generation < @generations[handle.slot]
+}
+
+// Every other handle has the value that it had before, if any, and no expired one has come back.
+pub spec fn Arena.keeps_all_but(self, changed: Handle<T>, before: Arena<T>) -> Bool {
+  every other: Handle<T> {
+    (other == changed or identical(@value_of(other), before.value_of(other)))
+      and (@has_expired(other) or not before.has_expired(other))
+  }
 }
