@@ -23,16 +23,32 @@ pub type Order = earlier | same | later
 
 // An item has the same slot in the arena, which holds its value, and in the chain, which holds its
 // position.
-pub type OrderList<T> { arena: Arena<T>, chain: Chain, pub readonly size: Size }
+pub type OrderList<T> {
+  arena: Arena<T>,
+  chain: Chain,
+  pub readonly size: Size,
+  pub readonly items: ProofOnly<List<Handle<T>>>,  // Every item's handle, from the front.
+}
+  claim @items.size == @size and @chain.order.size == @size + 1
+  claim every i, item in @items { @arena.has(item) and item.slot == @chain.order[i + 1] }
+  claim every handle: Handle<T> {
+    if @arena.has(handle) { @items.has(handle) }
+  }
 
 pub fn OrderList.new() -> OrderList<T> {
-  OrderList { arena: Arena.new(max_slots), chain: Chain.new(), size: 0 }
+  claim result.items.is_empty()
+
+  OrderList { arena: Arena.new(max_slots), chain: Chain.new(), size: 0, items: proof_only([]) }
 }
 
 pub fn OrderList.is_empty(self) -> Bool { @size == 0 }
 
 // Whether a handle's item is still in the list.
-pub fn OrderList.has(self, handle: Handle<T>) -> Bool { @arena.has(handle) }
+pub fn OrderList.has(self, handle: Handle<T>) -> Bool {
+  claim result == @items.has(handle)
+
+  @arena.has(handle)
+}
 
 // Returns an item's value itself and not a copy, so `list.get(handle).name = "x"` changes it.
 pub fn OrderList.get(self, handle: Handle<T>) -> edit T fails StaleHandle {
@@ -43,68 +59,151 @@ pub fn OrderList.get(self, handle: Handle<T>) -> edit T fails StaleHandle {
 // before.
 pub fn OrderList.insert(edit self, take value: T, place: Place<T>) -> Handle<T>
     fails StaleHandle | Full {
+  spec at = (old self).index_of(place)
+
+  claim if not (old self).has_place(place) {
+    fails StaleHandle
+  } else if (old self).is_full() {
+    fails Full
+  } else {
+    succeeds
+  }
+
+  claim if fails { identical(self, old self) }
+  claim if succeeds { @items == (old @items)[..at] + [result] + (old @items)[at..] }
+  claim if succeeds {
+    not (old self).has(result) and not (old self).has_expired(result)
+  }
+
+  claim if succeeds { identical(@value_of(result), some(old value)) }
+  claim if succeeds { @keeps_all_but(result, old self) }
+
   anchor = @slot_before(place)
   handle = @arena.add(value)
   @chain.link_after(anchor, handle.slot)
   @size += 1
+  @items = proof_only(@items[..at] + [handle] + @items[at..])
   handle
 }
 
 // Moves an item, in amortised logarithmic time. An item that's moved before or after itself stays
 // where it is.
 pub fn OrderList.move(edit self, handle: Handle<T>, place: Place<T>) fails StaleHandle {
-  slot = @arena.slot_of(handle)
+  spec from = (old self).position(handle)
+  spec at = (old self).index_of(place)
+  spec to = if from < at { at - 1 } else { at }
+
+  claim succeeds == ((old self).has(handle) and (old self).has_place(place))
+  claim if fails { identical(self, old self) }
+  claim if succeeds {
+    @items == (old @items).without(from)[..to] + [handle] + (old @items).without(from)[to..]
+  }
+
+  claim identical(@arena, old @arena)
+
+  slot = @slot_of(handle)
   anchor = @slot_before(place)
   if anchor == slot { return }
 
   @chain.unlink(slot)
+  prove @chain.order[to] == anchor
   @chain.link_after(anchor, slot)
+  spec others = @items.without(from)
+  @items = proof_only(others[..to] + [handle] + others[to..])
+  prove every item in old @items { item == handle or others.has(item) }
+  prove every item in others { @items.has(item) }
+  prove @items[to] == handle
 }
 
 // Removes an item and returns its value, in constant time.
 pub fn OrderList.remove(edit self, handle: Handle<T>) -> T fails StaleHandle {
+  spec at = (old self).position(handle)
+
+  claim succeeds == (old self).has(handle)
+  claim if fails { identical(self, old self) }
+  claim if succeeds { @items == (old @items).without(at) }
+  claim if succeeds { identical(some(result), (old self).value_of(handle)) }
+  claim if succeeds { @has_expired(handle) and @keeps_all_but(handle, old self) }
+
+  @chain.unlink(@slot_of(handle))
   value = @arena.remove(handle)
-  @chain.unlink(handle.slot)
   @size -= 1
+  @items = proof_only(@items.without(at))
   value
 }
 
 // Whether a is nearer the front than b. It takes constant time.
 pub fn OrderList.is_before(self, a: Handle<T>, b: Handle<T>) -> Bool fails StaleHandle {
-  @chain.is_before(@arena.slot_of(a), @arena.slot_of(b))
+  claim succeeds == (@has(a) and @has(b))
+  claim if succeeds { result == (@position(a) < @position(b)) }
+
+  @chain.is_before(@slot_of(a), @slot_of(b))
 }
 
 // Where a stands, compared with b. It takes constant time.
 pub fn OrderList.compare(self, a: Handle<T>, b: Handle<T>) -> Order fails StaleHandle {
+  claim succeeds == (@has(a) and @has(b))
+  claim if succeeds {
+    match result {
+      :earlier => @position(a) < @position(b)
+      :same => @position(a) == @position(b)
+      :later => @position(a) > @position(b)
+    }
+  }
+
   if @is_before(a, b) { :earlier } else if a == b { :same } else { :later }
 }
 
 // The item at the front, or none if the list is empty.
-pub fn OrderList.first(self) -> Handle<T>? { @arena.handle_at(@chain.next(head)) }
+pub fn OrderList.first(self) -> Handle<T>? {
+  claim result == @items.first()
+
+  @arena.handle_at(@chain.next(head))
+}
 
 // The item at the back, or none if the list is empty.
-pub fn OrderList.last(self) -> Handle<T>? { @arena.handle_at(@chain.previous(head)) }
+pub fn OrderList.last(self) -> Handle<T>? {
+  claim result == @items.last()
+
+  @arena.handle_at(@chain.previous(head))
+}
 
 // The item after this one, or none at the back.
 pub fn OrderList.next(self, handle: Handle<T>) -> Handle<T>? fails StaleHandle {
-  @arena.handle_at(@chain.next(@arena.slot_of(handle)))
+  claim succeeds == @has(handle)
+  claim if succeeds { result == @items.get(@position(handle) + 1) }
+
+  @arena.handle_at(@chain.next(@slot_of(handle)))
 }
 
 // The item before this one, or none at the front.
 pub fn OrderList.previous(self, handle: Handle<T>) -> Handle<T>? fails StaleHandle {
-  @arena.handle_at(@chain.previous(@arena.slot_of(handle)))
+  claim succeeds == @has(handle)
+  claim if succeeds { result == @items.get(@position(handle) - 1) }
+
+  @arena.handle_at(@chain.previous(@slot_of(handle)))
 }
 
 // Every item's handle, from the front, as in `for handle in list.handles()`.
-pub fn OrderList.handles(self) -> Handles<T> { Handles { list: self, visited: head } }
+pub fn OrderList.handles(self) -> Handles<T> {
+  claim result.remaining() == @items
+
+  Handles { list: self, visited: head }
+}
 
 // Every item's value, from the front. The values aren't copied.
 pub fn OrderList.values(self) -> Values<T> { Values { handles: @handles() } }
 
 pub type Handles<T> { list: read OrderList<T>, visited: Slot }
+  claim @list.chain.order.has(@visited)
+
+pub spec fn Handles.remaining(self) -> [Handle<T>] { @list.items[@list.chain.position(@visited)..] }
 
 pub Handles<T> is Iterator {
   fn next(edit self) -> Handle<T>? {
+    claim result == (old self).remaining().first()
+    claim if result is some(handle) { (old self).remaining() == [handle] + @remaining() }
+
     handle = try @list.arena.handle_at(@list.chain.next(@visited))
     @visited = handle.slot
     handle
@@ -120,12 +219,60 @@ pub Values<T> is Iterator {
   }
 }
 
+fn OrderList.slot_of(self, handle: Handle<T>) -> Slot fails StaleHandle {
+  claim succeeds == @has(handle)
+  claim if succeeds {
+    result == handle.slot and @chain.position(result) == @position(handle) + 1
+  }
+
+  @arena.slot_of(handle)
+}
+
 // The slot that an item follows once it's put in this place.
 fn OrderList.slot_before(self, place: Place<T>) -> Slot fails StaleHandle {
+  claim succeeds == @has_place(place)
+  claim if succeeds {
+    0 <= @index_of(place) <= @size and @chain.position(result) == @index_of(place)
+  }
+
   match place {
     :front => head
     :back => @chain.previous(head)
-    :before(other) => @chain.previous(@arena.slot_of(other))
-    :after(other) => @arena.slot_of(other)
+    :before(other) => @chain.previous(@slot_of(other))
+    :after(other) => @slot_of(other)
   }
+}
+
+// The claims above are written in terms of these definitions, which are never compiled.
+
+// How many items come before this one, or -1 if it isn't in the list.
+pub spec fn OrderList.position(self, handle: Handle<T>) -> Int { @items.find(handle) else -1 }
+
+pub spec fn OrderList.has_place(self, place: Place<T>) -> Bool {
+  match place {
+    :front | :back => true
+    :before(other) | :after(other) => @has(other)
+  }
+}
+
+// How many items come before a place.
+pub spec fn OrderList.index_of(self, place: Place<T>) -> Int {
+  match place {
+    :front => 0
+    :back => @size
+    :before(other) => @position(other)
+    :after(other) => @position(other) + 1
+  }
+}
+
+pub spec fn OrderList.value_of(self, handle: Handle<T>) -> T? { @arena.value_of(handle) }
+
+pub spec fn OrderList.is_full(self) -> Bool { @arena.is_full() }
+
+// Whether a handle is too old to name an item.
+pub spec fn OrderList.has_expired(self, handle: Handle<T>) -> Bool { @arena.has_expired(handle) }
+
+// Every other handle has the value that it had before, if any, and no expired one has come back.
+pub spec fn OrderList.keeps_all_but(self, changed: Handle<T>, before: OrderList<T>) -> Bool {
+  @arena.keeps_all_but(changed, before.arena)
 }

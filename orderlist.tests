@@ -1,6 +1,6 @@
 // It would take tens of gigabytes to fill a real list, so this one has a smaller arena.
 test "a full list refuses an item and stays as it was" {
-  var list = OrderList<Text> { arena: Arena.new(3), chain: Chain.new(), size: 0 }
+  var list = OrderList<Text> { ..OrderList<Text>.new(), arena: Arena.new(3) }
   sky = list.insert("sky", :back)
   sun = list.insert("sun", :back)
   before = copy list
