@@ -1,0 +1,170 @@
+// Rules about several calls, written as functions that make those calls as a user would. This file
+// is only here for its proofs, and the package's users can't import it.
+import ./orderlist { Handle, OrderList, Place }
+
+// A walk from the front meets every item, and comparing two agrees with where it met them.
+pub fn walk(list: OrderList<Text>) -> List<Handle<Text>> {
+  claim succeeds
+  claim terminates
+  claim if succeeds { result == list.items }
+  claim if succeeds {
+    every handle: Handle<Text> { list.has(handle) == result.has(handle) }
+  }
+
+  var met = List<Handle<Text>>(), at = list.first()
+  while at is some(handle) {
+    invariant met.size <= list.size and met == list.items[..met.size]
+    invariant at == list.items.get(met.size)
+    decreases list.size - met.size
+
+    met.push(handle)
+    at = list.next(handle)
+  }
+
+  met
+}
+
+pub fn compare_by_position(list: OrderList<Text>, i: Size, j: Size) -> Bool {
+  require i < list.size and j < list.size
+  claim succeeds and result == (i < j)
+
+  met = walk(list)
+  list.is_before(met[i], met[j])
+}
+
+pub type Change =
+  | insert(Text, Place<Text>)
+  | move(Handle<Text>, Place<Text>)
+  | remove(Handle<Text>)
+  | overwrite(Handle<Text>, Text)
+
+// Makes a change, unless the list refuses it.
+fn attempt(edit list: OrderList<Text>, change: Change) {
+  match change {
+    :insert(value, place) => _ = list.insert(value, place) catch _ { return }
+    :move(handle, place) => list.move(handle, place) catch _ { return }
+    :remove(handle) => _ = list.remove(handle) catch _ { return }
+    :overwrite(handle, value) => { list.get(handle) = value } catch _ { return }
+  }
+}
+
+// A removed item never comes back.
+pub fn remove_then_change(edit list: OrderList<Text>, handle: Handle<Text>, changes: [Change]) {
+  claim succeeds == (old list).has(handle)
+  claim not list.has(handle)
+
+  _ = list.remove(handle)
+  for change in changes {
+    invariant list.has_expired(handle)
+
+    attempt(edit list, change)
+  }
+}
+
+// A handle finds the value that was inserted, until that item is removed or overwritten.
+pub fn insert_then_change(
+  edit list: OrderList<Text>,
+  value: Text,
+  place: Place<Text>,
+  changes: [Change],
+) -> Text {
+  claim succeeds == ((old list).has_place(place) and not (old list).is_full())
+  claim if succeeds { result == value }
+
+  handle = list.insert(value, place)
+  for change in changes {
+    invariant list.value_of(handle) == some(value)
+
+    if change is :remove(other) | :overwrite(other, _) and other == handle { continue }
+    attempt(edit list, change)
+  }
+
+  list.get(handle)
+}
+
+// Two items keep their order when another is inserted, moved or removed.
+pub fn insert_another(
+  edit list: OrderList<Text>,
+  a: Handle<Text>,
+  b: Handle<Text>,
+  place: Place<Text>,
+) {
+  require list.has(a) and list.has(b)
+  claim list.has(a) and list.has(b)
+  claim (list.position(a) < list.position(b)) == ((old list).position(a) < (old list).position(b))
+
+  _ = list.insert("another", place)
+}
+
+pub fn move_another(
+  edit list: OrderList<Text>,
+  a: Handle<Text>,
+  b: Handle<Text>,
+  other: Handle<Text>,
+  place: Place<Text>,
+) {
+  require list.has(a) and list.has(b) and other != a and other != b
+  claim list.has(a) and list.has(b)
+  claim (list.position(a) < list.position(b)) == ((old list).position(a) < (old list).position(b))
+
+  spec from = list.position(other)
+  spec to = list.index_of(place) - (if from < list.index_of(place) { 1 } else { 0 })
+  spec a_moves_to = shifted(list.position(a), from, to)
+  spec b_moves_to = shifted(list.position(b), from, to)
+  list.move(other, place)
+  prove list.items[a_moves_to] == a and list.items[b_moves_to] == b
+  prove list.position(a) == a_moves_to and list.position(b) == b_moves_to
+}
+
+// Where the item at a position is once another has moved from one position to another.
+spec fn shifted(position: Int, from: Int, to: Int) -> Int {
+  closed_up = if position > from { position - 1 } else { position }
+  if closed_up >= to { closed_up + 1 } else { closed_up }
+}
+
+pub fn remove_another(
+  edit list: OrderList<Text>,
+  a: Handle<Text>,
+  b: Handle<Text>,
+  other: Handle<Text>,
+) {
+  require list.has(a) and list.has(b) and other != a and other != b
+  claim list.has(a) and list.has(b)
+  claim (list.position(a) < list.position(b)) == ((old list).position(a) < (old list).position(b))
+
+  _ = list.remove(other)
+}
+
+// An item that's moved after another is the next that a walk meets.
+pub fn move_after(
+  edit list: OrderList<Text>,
+  handle: Handle<Text>,
+  other: Handle<Text>,
+) -> Handle<Text>? {
+  require list.has(handle) and list.has(other) and handle != other
+  claim succeeds and result == handle
+
+  list.move(handle, :after(other))
+  list.next(other)
+}
+
+// An item that's moved before another is the last that a walk meets before that one.
+pub fn move_before(
+  edit list: OrderList<Text>,
+  handle: Handle<Text>,
+  other: Handle<Text>,
+) -> Handle<Text>? {
+  require list.has(handle) and list.has(other) and handle != other
+  claim succeeds and result == handle
+
+  list.move(handle, :before(other))
+  list.previous(other)
+}
+
+// `get` lends a place, so it can't have claims of its own.
+pub fn read_value(list: OrderList<Text>, handle: Handle<Text>) -> Text {
+  claim succeeds == list.has(handle)
+  claim if succeeds { some(result) == list.value_of(handle) }
+
+  list.get(handle)
+}
