@@ -121,6 +121,8 @@ pub fn Chain.unlink(edit self, slot: Slot) {
 
 // How far it is from a slot's label to the next slot's, or else to the end of the labels.
 fn Chain.gap_after(self, slot: Slot) -> Int {
+  proved require @order.has(slot)
+
   next = @links[slot].next
   (if next == head { label_count } else { @labels[next] }) - @labels[slot]
 }
@@ -184,10 +186,12 @@ fn Chain.roomy_block_around(self, slot: Slot) -> Block {
   var first = slot, last = slot, count = 1
   spec var start = @position(slot)
   spec total = @order.size
+  proof pigeonhole_in_range(@order, linked => Int(linked), 0, max_slots)
   for level in 1..=top_level {
     invariant 0 <= start <= @position(slot) < start + count <= @order.size
     invariant first == @order[start] and last == @order[start + count - 1]
     invariant @labels[first] >= block_start(@labels[slot], level - 1)
+    invariant level <= top_level
 
     width = 1 << (2 * level)
     low = block_start(@labels[slot], level)

@@ -5,6 +5,9 @@
 
 pub module
 
+must only panic explicitly
+
+import cost
 import ./arena { Arena }
 import ./chain { Chain, Slot, head, max_slots }
 
@@ -77,10 +80,13 @@ pub fn OrderList.insert(edit self, take value: T, place: Place<T>) -> Handle<T>
 
   claim if succeeds { identical(@value_of(result), some(old value)) }
   claim if succeeds { @keeps_all_but(result, old self) }
+  claim terminates
+  claim never panics
 
   anchor = @slot_before(place)
   handle = @arena.add(value)
   @chain.link_after(anchor, handle.slot)
+  proof pigeonhole_in_range(@chain.order, slot => Int(slot), 0, max_slots)
   @size += 1
   @items = proof_only(@items[..at] + [handle] + @items[at..])
   handle
@@ -100,6 +106,8 @@ pub fn OrderList.move(edit self, handle: Handle<T>, place: Place<T>) fails Stale
   }
 
   claim identical(@arena, old @arena)
+  claim terminates
+  claim never panics
 
   slot = @slot_of(handle)
   anchor = @slot_before(place)
@@ -124,6 +132,7 @@ pub fn OrderList.remove(edit self, handle: Handle<T>) -> T fails StaleHandle {
   claim if succeeds { @items == (old @items).without(at) }
   claim if succeeds { identical(some(result), (old self).value_of(handle)) }
   claim if succeeds { @has_expired(handle) and @keeps_all_but(handle, old self) }
+  claim never panics
 
   @chain.unlink(@slot_of(handle))
   value = @arena.remove(handle)
@@ -136,6 +145,8 @@ pub fn OrderList.remove(edit self, handle: Handle<T>) -> T fails StaleHandle {
 pub fn OrderList.is_before(self, a: Handle<T>, b: Handle<T>) -> Bool fails StaleHandle {
   claim succeeds == (@has(a) and @has(b))
   claim if succeeds { result == (@position(a) < @position(b)) }
+  claim cost.steps() <= 1
+  claim never panics
 
   @chain.is_before(@slot_of(a), @slot_of(b))
 }
@@ -150,6 +161,9 @@ pub fn OrderList.compare(self, a: Handle<T>, b: Handle<T>) -> Order fails StaleH
       :later => @position(a) > @position(b)
     }
   }
+
+  claim cost.steps() <= 1
+  claim never panics
 
   if @is_before(a, b) { :earlier } else if a == b { :same } else { :later }
 }
