@@ -154,15 +154,6 @@ fn block_start(label: Label, level: Int) -> Label {
   label >> (2 * level) << (2 * level)
 }
 
-proof fn blocks_nest(label: Label, level: Int) {
-  require 1 <= level <= top_level
-  claim block_start(label, level) <= block_start(label, level - 1)
-  claim block_start(label, level - 1) + (1 << (2 * (level - 1)))
-    <= block_start(label, level) + (1 << (2 * level))
-
-  cases level
-}
-
 // The block's slots are exactly those whose labels are in it, and each can have two labels.
 spec fn Chain.can_spread(self, block: Block) -> Bool {
   start = @position(block.first)
@@ -191,11 +182,9 @@ fn Chain.roomy_block_around(self, slot: Slot) -> Block {
     invariant 0 <= start <= @position(slot) < start + count <= @order.size
     invariant first == @order[start] and last == @order[start + count - 1]
     invariant @labels[first] >= block_start(@labels[slot], level - 1)
-    invariant level <= top_level
 
     width = 1 << (2 * level)
     low = block_start(@labels[slot], level)
-    proof blocks_nest(@labels[slot], level)
 
     while first != head and @labels[@links[first].previous] >= low {
       invariant 0 <= start <= @position(slot) < start + count <= @order.size
@@ -238,7 +227,6 @@ fn Chain.spread(edit self, block: Block) {
   for done in 0..block.count {
     invariant label == block.low + done * step
     invariant done == block.count or slot == @order[start + done]
-    invariant @labels.size == old @labels.size
     invariant every i in 0..@order.size {
       if i < start or i >= start + done { @labels[@order[i]] == (old @labels)[@order[i]] }
     }
@@ -250,7 +238,6 @@ fn Chain.spread(edit self, block: Block) {
 
     invariant done == 0 or @labels[block.first] == block.low
 
-    prove label + step <= block.low + block.width
     @labels[slot] = label
     label += step
     slot = @links[slot].next

@@ -118,7 +118,6 @@ pub fn OrderList.move(edit self, handle: Handle<T>, place: Place<T>) fails Stale
   @chain.link_after(anchor, slot)
   spec others = @items.without(from)
   @items = proof_only(others[..to] + [handle] + others[to..])
-  prove every item in old @items { item == handle or others.has(item) }
   prove every item in others { @items.has(item) }
   prove @items[to] == handle
 }

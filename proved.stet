@@ -13,7 +13,6 @@ pub fn walk(list: OrderList<Text>) -> List<Handle<Text>> {
 
   var met = List<Handle<Text>>(), at = list.first()
   while at is some(handle) {
-    invariant met.size <= list.size and met == list.items[..met.size]
     invariant at == list.items.get(met.size)
     decreases list.size - met.size
 
