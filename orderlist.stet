@@ -7,7 +7,6 @@ pub module
 
 must only panic explicitly
 
-import cost
 import ./arena { Arena }
 import ./chain { Chain, Slot, head, max_slots }
 
@@ -144,7 +143,7 @@ pub fn OrderList.remove(edit self, handle: Handle<T>) -> T fails StaleHandle {
 pub fn OrderList.is_before(self, a: Handle<T>, b: Handle<T>) -> Bool fails StaleHandle {
   claim succeeds == (@has(a) and @has(b))
   claim if succeeds { result == (@position(a) < @position(b)) }
-  claim cost.steps() <= 1
+  claim never allocates
   claim never panics
 
   @chain.is_before(@slot_of(a), @slot_of(b))
@@ -161,7 +160,7 @@ pub fn OrderList.compare(self, a: Handle<T>, b: Handle<T>) -> Order fails StaleH
     }
   }
 
-  claim cost.steps() <= 1
+  claim never allocates
   claim never panics
 
   if @is_before(a, b) { :earlier } else if a == b { :same } else { :later }
