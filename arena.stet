@@ -73,11 +73,8 @@ pub fn Arena.handle_at(self, slot: Slot) -> Handle<T>? {
   if slot == head { none } else { Handle { slot, generation: @generations[slot] } }
 }
 
-// This is expanded into the user's code, where the claims above may not be at hand to prove a plain
-// index, so it states what it assumes.
 pub fn Arena.value_at(self, slot: Slot) -> edit T {
-  edit value = @values.get(slot) else panic("a slot that's in use exists")
-  value else panic("a slot that's in use has a value")
+  @values[slot] else panic("a slot that's in use has a value")
 }
 
 pub fn Arena.add(edit self, take value: T) -> Handle<T> fails Full {

@@ -5,8 +5,6 @@
 
 pub module
 
-must only panic explicitly
-
 import ./arena { Arena }
 import ./chain { Chain, Slot, head, max_slots }
 
@@ -39,6 +37,7 @@ pub type OrderList<T> {
 
 pub fn OrderList.new() -> OrderList<T> {
   claim result.items.is_empty()
+  claim never panics
 
   OrderList { arena: Arena.new(max_slots), chain: Chain.new(), size: 0, items: proof_only([]) }
 }
@@ -48,6 +47,7 @@ pub fn OrderList.is_empty(self) -> Bool { @size == 0 }
 // Whether a handle's item is still in the list.
 pub fn OrderList.has(self, handle: Handle<T>) -> Bool {
   claim result == @items.has(handle)
+  claim never panics
 
   @arena.has(handle)
 }
@@ -121,7 +121,7 @@ pub fn OrderList.move(edit self, handle: Handle<T>, place: Place<T>) fails Stale
   prove @items[to] == handle
 }
 
-// Removes an item and returns its value, in constant time.
+// Removes an item and returns its value, in amortised constant time.
 pub fn OrderList.remove(edit self, handle: Handle<T>) -> T fails StaleHandle {
   spec at = (old self).position(handle)
 
@@ -169,6 +169,7 @@ pub fn OrderList.compare(self, a: Handle<T>, b: Handle<T>) -> Order fails StaleH
 // The item at the front, or none if the list is empty.
 pub fn OrderList.first(self) -> Handle<T>? {
   claim result == @items.first()
+  claim never panics
 
   @arena.handle_at(@chain.next(head))
 }
@@ -176,6 +177,7 @@ pub fn OrderList.first(self) -> Handle<T>? {
 // The item at the back, or none if the list is empty.
 pub fn OrderList.last(self) -> Handle<T>? {
   claim result == @items.last()
+  claim never panics
 
   @arena.handle_at(@chain.previous(head))
 }
@@ -184,6 +186,7 @@ pub fn OrderList.last(self) -> Handle<T>? {
 pub fn OrderList.next(self, handle: Handle<T>) -> Handle<T>? fails StaleHandle {
   claim succeeds == @has(handle)
   claim if succeeds { result == @items.get(@position(handle) + 1) }
+  claim never panics
 
   @arena.handle_at(@chain.next(@slot_of(handle)))
 }
@@ -192,6 +195,7 @@ pub fn OrderList.next(self, handle: Handle<T>) -> Handle<T>? fails StaleHandle {
 pub fn OrderList.previous(self, handle: Handle<T>) -> Handle<T>? fails StaleHandle {
   claim succeeds == @has(handle)
   claim if succeeds { result == @items.get(@position(handle) - 1) }
+  claim never panics
 
   @arena.handle_at(@chain.previous(@slot_of(handle)))
 }
@@ -215,6 +219,7 @@ pub Handles<T> is Iterator {
   fn next(edit self) -> Handle<T>? {
     claim result == (old self).remaining().first()
     claim if result is some(handle) { (old self).remaining() == [handle] + @remaining() }
+    claim never panics
 
     handle = try @list.arena.handle_at(@list.chain.next(@visited))
     @visited = handle.slot

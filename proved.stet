@@ -164,6 +164,7 @@ pub fn move_before(
 pub fn read_value(list: OrderList<Text>, handle: Handle<Text>) -> Text {
   claim succeeds == list.has(handle)
   claim if succeeds { some(result) == list.value_of(handle) }
+  claim never panics
 
   list.get(handle)
 }
