@@ -13,3 +13,11 @@
 5. A call that's refused changes nothing.
 6. Comparing takes constant time, however long the list is.
 7. Inserting and moving take amortised logarithmic time, wherever I choose to put the items.
+
+## Other rules
+- An insert that's refused drops the value that it was given. To keep a value that can't be copied,
+  ask `has` of the neighbour first.
+- An insert beside a removed item fails with `StaleHandle` even if the list is also full.
+- A slot that has held 2^31 - 1 items in turn is never used again, so that no old handle comes back
+  to life. Each such slot lowers the list's capacity by one.
+- A copy of a list answers to the handles made before the copy. Later handles belong to one list.

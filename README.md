@@ -1,2 +1,64 @@
 # orderlist
-A list that tells which of two items comes first without walking between them. SPEC.md describes it.
+A list that tells which of two items comes first without walking between them. It holds values of any type, and returns a handle for each, which you pass back to insert beside that item, move it, remove it or compare it with another. It suits the stacking order of a drawing's shapes, or a build's tasks in dependency order.
+
+Add it to your program with `stet add PATH/TO/THIS/FOLDER local/orderlist`, and then:
+
+```stet
+import local/orderlist { OrderList, StaleHandle }
+
+fn main() {
+  var shapes = OrderList<Text>.new()
+  sky = shapes.insert("sky", :back)
+  cloud = shapes.insert("cloud", :back)
+  sun = shapes.insert("sun", :after(sky))
+  Console.print("{shapes.is_before(sun, cloud)}")  // true
+
+  shapes.move(cloud, :before(sun))
+  for name in shapes.values() { Console.print(name) }  // sky, cloud, sun
+
+  _ = shapes.remove(sun)
+  shapes.move(sun, :front) catch StaleHandle(_) { Console.print("the sun has gone") }
+}
+```
+
+demo/main.stet is a longer example.
+
+## Calls
+A *place* is `:front`, `:back`, `:before(handle)` or `:after(handle)`.
+
+| Call | What it does | Time |
+|-|-|-|
+| `insert(value, place)` | Adds an item and returns its handle | amortised log n |
+| `move(handle, place)` | Moves an item. Before or after itself, it stays where it is | amortised log n |
+| `remove(handle)` | Removes an item and returns its value | amortised constant |
+| `is_before(a, b)` | Says whether a is nearer the front than b | constant |
+| `compare(a, b)` | Says whether a is `:earlier` than b, the `:same` or `:later` | constant |
+| `get(handle)` | Returns the value, which you can change in place | constant |
+| `has(handle)` | Says whether the item is still in the list | constant |
+| `first()`, `last()`, `next(handle)`, `previous(handle)` | Return a handle, or none past the end | constant |
+| `handles()`, `values()` | Iterate from the front | constant for each item |
+| `size`, `is_empty()` | Count the items | constant |
+
+- Given the handle of a removed item, `has` returns false, and every other call fails with `StaleHandle` and changes nothing.
+- A handle takes eight bytes, and can be copied, compared with `==` and used as a Map's key. **Use it only with the list that it came from,** or a later copy of that list. In any other, it may name an unrelated item.
+- A list holds up to `max_size` items, which is 2^31 - 1. Beyond that, `insert` fails with `Full`.
+- An item takes 20 bytes besides its optional value. A removed item's memory is reused, but the list never shrinks.
+
+## How it works
+Items carry rising 62-bit labels, so a comparison reads two numbers. A new item takes a label between its neighbours'. When there's none left, the smallest surrounding block of 4^k labels that has at most 2^k items is relabelled evenly. That comes to at most about 4 log2(n) labels for each insert or move on average, though one call can relabel much of the list. chain.stet has the argument. A handle is a slot and that slot's generation, which never repeats (arena.stet).
+
+`stet build test/scale.stet -o tmp/scale && tmp/scale` times a list of a million items. On one machine, an insert or a move took 10 to 300 ns, depending on where the items went, and a comparison of two random items took 10 to 20 ns.
+
+## What's proved
+- A walk by `first` and `next` meets every item once, and comparing two items agrees with their positions in it. `last`, `previous` and `handles` follow the same order.
+- An item goes exactly where it's inserted or moved, and all the others keep their order.
+- A handle finds its value through any inserts, moves, relabellings and changes to other items.
+- Once an item is removed, its handle never names an item again. A call fails with `StaleHandle` exactly when it's given a handle that names none, and a call that fails changes nothing.
+- `insert` and `move` always finish. They, `remove`, `get`, the comparisons and the steps of a walk never panic, short of running out of memory.
+
+The proofs are checked for lists of Text, and proved.stet has the ones that span several calls.
+
+## What's only tested
+- The times. Tests count the labels that are rewritten under five ways of crowding one spot, and hold them to the bound above. A comparison has no loop, and test/scale.stet times it without setting a limit.
+- That a removed item's room is reused, and that `Full` comes no sooner than it should. That's tested with a small limit, since a full list would take over 40 GB.
+- `values`, and values of other types. Generated steps also run every call against a plain list.
