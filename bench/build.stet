@@ -1,5 +1,5 @@
-// The second load in TICKET.md: a build whose tasks gain new tasks that have to run before them. It
-// prints a checksum of every answer. Its arguments are the numbers of tasks and of builds.
+// The second load in TICKET.md: a build whose tasks gain new tasks that have to run before them.
+// Its arguments are the numbers of tasks and of builds.
 import orderlist { Handle, OrderList }
 import random
 
@@ -8,7 +8,8 @@ const comparisons_per_task = 5
 
 data BadArgument {}
 
-fn run_build(task_count: Int, edit rng: random.Rng) -> Int {
+// Returns a checksum of every answer.
+pub fn run_build(task_count: Int, edit rng: random.Rng) -> Int {
   var order = OrderList<Int>.new(), earlier_count = 0
   var tasks: List<Handle<Int>> = [order.insert(0, :back)]
   while tasks.size < task_count {

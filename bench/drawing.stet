@@ -1,5 +1,5 @@
-// The first load in TICKET.md: a drawing whose shapes are restacked at random. It prints a checksum
-// of every answer. Its arguments are the numbers of shapes and of edits.
+// The first load in TICKET.md: a drawing whose shapes are restacked at random. Its arguments are
+// the numbers of shapes and of edits.
 import orderlist { Handle, OrderList }
 import random
 
@@ -29,17 +29,8 @@ fn Drawing.edit_at_random(edit self, new_id: Int, edit rng: random.Rng) {
   }
 }
 
-fn argument(at: Size, default: Int) -> Int {
-  text = Env.args().get(at) else return default
-  number = text.to_int() else fail BadArgument {}
-  if number < 2 { fail BadArgument {} }
-  number
-}
-
-fn main() {
-  shape_count = argument(0, 50_000)
-  edit_count = argument(1, 20_000_000)
-
+// Returns a checksum of every answer.
+pub fn run_drawing(shape_count: Int, edit_count: Int) -> Int {
   var drawing = Drawing { stack: OrderList.new(), shapes: [] }
   for id in 0..shape_count { drawing.shapes.push(drawing.stack.insert(id, :back)) }
 
@@ -57,5 +48,16 @@ fn main() {
     }
   }
 
-  Console.print("{below_count} {checksum}")
+  checksum +% below_count
+}
+
+fn argument(at: Size, default: Int) -> Int {
+  text = Env.args().get(at) else return default
+  number = text.to_int() else fail BadArgument {}
+  if number < 2 { fail BadArgument {} }
+  number
+}
+
+fn main() {
+  Console.print("{run_drawing(argument(0, 50_000), argument(1, 20_000_000))}")
 }

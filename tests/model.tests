@@ -144,3 +144,29 @@ test "a long run that keeps to one spot agrees with a plain list" {
   expect trial.model.size > 300
   trial.expect_same_comparisons()
 }
+
+// A build's tasks arrive in runs, each just before one item, and later runs land inside them.
+test "runs inside runs agree with a plain list" {
+  var trial = trial_of_one(), rng = random.new(each(1, 2)), grows_forward = each(true, false)
+  for _ in 0..40 {
+    parent = rng.below(min(trial.handles.size, 20))
+    for gained in 0..1 + rng.below(12) {
+      pick = Pick(parent + gained)
+      trial.run(:insert(if grows_forward { :before(pick) } else { :after(pick) }))
+      if rng.below(10) == 0 { trial.run(:move(Pick(rng.below(256)), :before(0))) }
+    }
+  }
+
+  trial.expect_same_comparisons()
+}
+
+// It takes thousands of moves for a small list's labels to drift to either end of their range.
+test "a few items that keep going to the ends agree with a plain list" {
+  var trial = trial_of_one(), rng = random.new(1), front_share = each(0, 1, 2)
+  for _ in 1..each(1, 2, 3, 7) { trial.insert(:back) }
+  for _ in 0..3000 {
+    trial.run(:move(Pick(rng.below(256)), if rng.below(2) < front_share { :front } else { :back }))
+  }
+
+  trial.expect_same_comparisons()
+}

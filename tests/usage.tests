@@ -79,6 +79,23 @@ test "every call with a removed item's handle is refused, even once its slot is 
   expect walk(list) == before
 }
 
+test "a copy answers to earlier handles, and refuses later ones that name none of its items" {
+  var list = OrderList<Text>.new()
+  sky = list.insert("sky", :back)
+  sun = list.insert("sun", :back)
+  whole = copy list
+  _ = list.remove(sun)
+  sunless = copy list
+  moon = list.insert("moon", :back)
+  star = list.insert("star", :back)
+
+  expect whole.is_before(sky, sun) and sunless.has(sky) and not sunless.has(sun)
+  for later in [moon, star] {
+    expect whole.is_before(sky, later) fails StaleHandle {}
+    expect sunless.is_before(later, sky) fails StaleHandle {}
+  }
+}
+
 test "an iterator that has ended doesn't start again" {
   var list = OrderList<Text>.new()
   sky = list.insert("sky", :back)
