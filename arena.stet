@@ -2,16 +2,28 @@
 // It knows nothing of their order.
 import ./chain { Slot, head, max_slots }
 
-// Each slot has a generation, which goes up when a value is put in and when it's taken out. So it's
-// odd while the slot is in use, and never comes back to that of an old handle. A slot that reaches
-// this one is never used again, since its next value couldn't be taken out without an overflow.
-const retired: u32 = 0xffff_fffe
+// Each slot has a generation, which goes up when a value is taken out and when the next is put in.
+// So it's even while the slot is in use, and never comes back to that of an old handle. A slot that
+// reaches this one has held 2^31 - 1 values, and is never used again.
+const retired: u32 = 0xffff_fffd
+
+// A handle's slot is the low half of its bits, and its generation is the high half.
+const per_generation: u64 = 1 << 32
 
 // Names one item of a list. It takes eight bytes, and can be copied, compared with == and used as a
 // Map's key. Use it only with the list that it came from.
-pub type Handle<T> { internal readonly slot: Slot, generation: u32 }
+pub type Handle<T> { bits: u64 }
+  where 0 < bits % per_generation < u64(max_slots) and bits / per_generation % 2 == 0
 
 Handle is Equal
+
+internal fn Handle.slot(self) -> Slot { u32(@bits % per_generation) }
+
+fn Handle.generation(self) -> u32 { u32(@bits / per_generation) }
+
+fn handle_of<T>(slot: Slot, generation: u32) -> Handle<T> {
+  Handle { bits: u64(generation) * per_generation + slot }
+}
 
 // The item that a handle named has been removed.
 pub data StaleHandle {}
@@ -27,50 +39,54 @@ Full is Shown {
   fn text(self) -> Text { "the list is full" }
 }
 
-// The generations have a list of their own, so that checking a handle doesn't load its value.
+// The generations have a list of their own, so that checking a handle doesn't load its value. Until
+// a value is removed they would all be 0, so the list is empty and there's nothing to load at all.
 pub type Arena<T> {
   slot_limit: Int where 1 <= it <= max_slots,
   generations: List<u32>,
   values: List<T?>,
   vacant: List<Slot>,
 }
-  claim 1 <= @generations.size <= @slot_limit and @values.size == @generations.size
-  claim @generations[head] == 0
-  claim every slot, generation in @generations {
-    generation <= retired and (@values[slot] is not none) == (generation % 2 == 1)
+  tested claim 1 <= @values.size <= @slot_limit
+  tested claim @generations.is_empty() or @generations.size == @values.size
+  tested claim every slot in 1..@values.size {
+    generation = @generations.get(slot) else 0
+    generation <= retired and (@values[slot] is not none) == (generation % 2 == 0)
   }
   // The vacant list has only slots that can take a value, and has none of them twice.
-  claim every slot in @vacant {
-    head < slot < @generations.size and @generations[slot] % 2 == 0 and @generations[slot] < retired
+  tested claim every slot in @vacant {
+    head < slot < @generations.size and @generations[slot] % 2 == 1 and @generations[slot] < retired
   }
-  claim every j in 0..@vacant.size {
+  tested claim every j in 0..@vacant.size {
     every i in 0..j { @vacant[i] != @vacant[j] }
   }
 
 // The chain's head counts toward the limit. Its slot never holds a value.
 pub fn Arena.new(slot_limit: Int) -> Arena<T> {
   require 1 <= slot_limit <= max_slots
-  claim every handle: Handle<T> { not result.has(handle) }
+  tested claim every handle: Handle<T> { not result.has(handle) }
 
-  Arena { slot_limit, generations: [0], values: [none], vacant: [] }
+  Arena { slot_limit, generations: [], values: [none], vacant: [] }
 }
 
 pub fn Arena.has(self, handle: Handle<T>) -> Bool {
-  handle.slot < @generations.size
-    and @generations[handle.slot] == handle.generation
-    and handle.generation % 2 == 1
+  if handle.slot() < @generations.size {
+    @generations[handle.slot()] == handle.generation()
+  } else {
+    handle.bits < u64(@values.size)  // One test covers the slot, and that the generation is 0.
+  }
 }
 
 pub fn Arena.slot_of(self, handle: Handle<T>) -> Slot fails StaleHandle {
   if not @has(handle) { fail StaleHandle {} }
-  handle.slot
+  handle.slot()
 }
 
 // Returns the handle of the value in a slot, or none for the chain's head.
 pub fn Arena.handle_at(self, slot: Slot) -> Handle<T>? {
   proved require slot == head or @is_in_use(slot)
 
-  if slot == head { none } else { Handle { slot, generation: @generations[slot] } }
+  if slot == head { none } else { handle_of(slot, @generations.get(slot) else 0) }
 }
 
 pub fn Arena.value_at(self, slot: Slot) -> edit T {
@@ -78,56 +94,57 @@ pub fn Arena.value_at(self, slot: Slot) -> edit T {
 }
 
 pub fn Arena.add(edit self, take value: T) -> Handle<T> fails Full {
-  claim fails == (old self).is_full()
-  claim if fails { identical(self, old self) }
-  claim if succeeds {
-    result.slot != head
-      and not (old self).is_in_use(result.slot)
+  tested claim fails == (old self).is_full()
+  tested claim if fails { identical(self, old self) }
+  tested claim if succeeds {
+    result.slot() != head
+      and not (old self).is_in_use(result.slot())
       and not (old self).has_expired(result)
   }
 
-  claim if succeeds { identical(@value_of(result), some(old value)) }
-  claim if succeeds { @keeps_all_but(result, old self) }
+  tested claim if succeeds { identical(@value_of(result), some(old value)) }
+  tested claim if succeeds { @keeps_all_but(result, old self) }
 
-  if @vacant.is_empty() { @add_slot() }
-  slot = @vacant.pop() else panic("a slot is vacant")
+  slot = @vacant.pop() else return @add_in_new_slot(value)
   @values[slot] = some(value)
   @generations[slot] += 1
-  Handle { slot, generation: @generations[slot] }
+  handle_of(slot, @generations[slot])
 }
 
 pub fn Arena.remove(edit self, handle: Handle<T>) -> T fails StaleHandle {
-  claim succeeds == (old self).has(handle)
-  claim if fails { identical(self, old self) }
-  claim if succeeds { identical(some(result), (old self).value_of(handle)) }
-  claim if succeeds { @has_expired(handle) and @keeps_all_but(handle, old self) }
+  tested claim succeeds == (old self).has(handle)
+  tested claim if fails { identical(self, old self) }
+  tested claim if succeeds { identical(some(result), (old self).value_of(handle)) }
+  tested claim if succeeds { @has_expired(handle) and @keeps_all_but(handle, old self) }
 
   slot = @slot_of(handle)
+  if @generations.is_empty() { @generations.grow_to(@values.size, 0) }
   @generations[slot] += 1
   if @generations[slot] != retired { @vacant.push(slot) }
   @values[slot].take() else panic("a slot that's in use has a value")
 }
 
-fn Arena.add_slot(edit self) fails Full {
-  if @generations.size >= @slot_limit { fail Full {} }
-  @vacant.push(Slot(@generations.size))
-  @generations.push(0)
-  @values.push(none)
+fn Arena.add_in_new_slot(edit self, take value: T) -> Handle<T> fails Full {
+  if @values.size >= @slot_limit { fail Full {} }
+  slot = Slot(@values.size)
+  @values.push(some(value))
+  if not @generations.is_empty() { @generations.push(0) }
+  handle_of(slot, 0)
 }
 
-pub spec fn Arena.is_full(self) -> Bool { @vacant.is_empty() and @generations.size == @slot_limit }
+pub spec fn Arena.is_full(self) -> Bool { @vacant.is_empty() and @values.size == @slot_limit }
 
 pub spec fn Arena.is_in_use(self, slot: Slot) -> Bool {
-  slot < @generations.size and @generations[slot] % 2 == 1
+  head < slot < @values.size and (@generations.get(slot) else 0) % 2 == 0
 }
 
 pub spec fn Arena.value_of(self, handle: Handle<T>) -> T? {
-  if @has(handle) { @values[handle.slot] } else { none }
+  if @has(handle) { @values[handle.slot()] } else { none }
 }
 
 // Whether a handle's slot has moved on to a later generation.
 pub spec fn Arena.has_expired(self, handle: Handle<T>) -> Bool {
-  handle.slot < @generations.size and handle.generation < @generations[handle.slot]
+  handle.slot() < @generations.size and handle.generation() < @generations[handle.slot()]
 }
 
 // Every other handle has the value that it had before, if any, and no expired one has come back.

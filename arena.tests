@@ -3,9 +3,18 @@ test "a removed value isn't mistaken for the one that takes its slot" {
   sun = arena.add("sun")
   expect arena.remove(sun) == "sun"
   moon = arena.add("moon")
-  expect moon.slot == sun.slot and moon != sun
+  expect moon.slot() == sun.slot() and moon != sun
   expect arena.remove(sun) fails StaleHandle {}
-  expect arena.value_at(arena.slot_of(moon)) == "moon" and arena.handle_at(moon.slot) == moon
+  expect arena.value_at(arena.slot_of(moon)) == "moon" and arena.handle_at(moon.slot()) == moon
+}
+
+test "no generations are kept until a value is removed" {
+  var arena = Arena<Int>.new(max_slots)
+  handles = List.filled_by(3, n => arena.add(n))
+  expect arena.generations.is_empty() and handles.all(handle => arena.has(handle))
+  _ = arena.remove(handles[1])
+  expect handles.map(handle => arena.has(handle)) == [true, false, true]
+  expect arena.has(arena.add(3)) and arena.has(arena.add(4))
 }
 
 test "a steady turnover of values needs no more slots" {
@@ -27,9 +36,9 @@ test "a slot is retired before its generation can wrap around" {
   var arena = Arena<Int>.new(max_slots)
   first = arena.add(1)
   _ = arena.remove(first)
-  arena.generations[first.slot] = retired - 2
+  arena.generations[first.slot()] = retired - 2
   last = arena.add(2)
-  expect last.slot == first.slot and arena.remove(last) == 2
-  expect arena.add(3).slot != first.slot
+  expect last.slot() == first.slot() and arena.remove(last) == 2
+  expect arena.add(3).slot() != first.slot()
   expect not arena.has(first) and not arena.has(last)
 }

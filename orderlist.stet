@@ -30,7 +30,7 @@ pub type OrderList<T> {
   pub readonly items: ProofOnly<List<Handle<T>>>,  // Every item's handle, from the front.
 }
   claim @items.size == @size and @chain.order.size == @size + 1
-  claim every i, item in @items { @arena.has(item) and item.slot == @chain.order[i + 1] }
+  claim every i, item in @items { @arena.has(item) and item.slot() == @chain.order[i + 1] }
   claim every handle: Handle<T> {
     if @arena.has(handle) { @items.has(handle) }
   }
@@ -84,7 +84,7 @@ pub fn OrderList.insert(edit self, take value: T, place: Place<T>) -> Handle<T>
 
   anchor = @slot_before(place)
   handle = @arena.add(value)
-  @chain.link_after(anchor, handle.slot)
+  @chain.link_after(anchor, handle.slot())
   proof pigeonhole_in_range(@chain.order, slot => Int(slot), 0, max_slots)
   @size += 1
   @items = proof_only(@items[..at] + [handle] + @items[at..])
@@ -222,7 +222,7 @@ pub Handles<T> is Iterator {
     claim never panics
 
     handle = try @list.arena.handle_at(@list.chain.next(@visited))
-    @visited = handle.slot
+    @visited = handle.slot()
     handle
   }
 }
@@ -232,14 +232,14 @@ pub type Values<T> { handles: Handles<T> }
 pub Values<T> is Iterator {
   fn next(edit self) -> read T? {
     handle = try @handles.next()
-    @handles.list.arena.value_at(handle.slot)
+    @handles.list.arena.value_at(handle.slot())
   }
 }
 
 fn OrderList.slot_of(self, handle: Handle<T>) -> Slot fails StaleHandle {
   claim succeeds == @has(handle)
   claim if succeeds {
-    result == handle.slot and @chain.position(result) == @position(handle) + 1
+    result == handle.slot() and @chain.position(result) == @position(handle) + 1
   }
 
   @arena.slot_of(handle)
