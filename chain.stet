@@ -3,25 +3,26 @@
 //
 // A new slot takes a label between its neighbours'. When there's none left, the slots around it are
 // spread out, by the scheme of Bender, Cole, Demaine, Farach-Colton and Zito (2002). A block of
-// level k is 4^k labels that start at a multiple of 4^k, and it's crowded if more than 2^k slots
-// have their labels in it. The smallest block around the spot that isn't crowded is relabelled
-// evenly.
+// level k is 8^k labels that start at a multiple of 8^k, and with n slots it's crowded if more than
+// about n^(k/16) have their labels in it. The smallest block around the spot that isn't crowded is
+// relabelled evenly. If they all are, or an end of the chain has run out of labels, the whole chain
+// is spread over the middle three quarters of the labels.
 //
-// That's cheap on average. Spreading a block of level k + 1 moves at most 2^(k + 1) labels, and
-// only happens when one of its quarters is crowded. It leaves every smaller block inside it at most
-// half full, so that quarter needs 2^(k - 1) more slots before it's crowded again. Each new slot
-// thus pays for 4 labels on each level, and n slots can only crowd the lowest log2(n) levels.
+// That's cheap on average. Say that a block may hold c times as many slots as each of its eighths,
+// where c is 2 or 4. It's only spread when one of those is crowded, and that leaves each at most
+// c/8 full, so each new slot pays for c / (1 - c/8) labels on that level. That's at most 4 log2(c),
+// which adds up to 4 log2(n) over all the levels. Spreading the whole chain costs each new slot a
+// few labels more, since it leaves every block at most two thirds full, and room at both ends.
 
 // The level of the one block that holds every label.
-const top_level = 31
-const label_count = 1 << (2 * top_level)
+const top_level = 16
+const label_count = 1 << (3 * top_level)
 
-// A chain has at most this many slots, including the head, so the top block is never crowded.
-pub const max_slots = 1 << top_level
+// A chain has at most this many slots, including the head, which keeps c from going over 4.
+pub const max_slots = 1 << 31
 
-// A slot at either end of the chain is labelled at most this far from its neighbour. If it took
-// half of the free labels, as other slots do, a chain that's built in order would soon run out.
-const end_stride = label_count / max_slots
+// A label is kept in two parts, and this is what 1 in the high part is worth.
+const per_high = 1 << 32
 
 pub type Slot = u32 where it < max_slots
 type Label = Int where 0 <= it < label_count
@@ -32,74 +33,91 @@ pub const head: Slot = 0
 
 type Links { previous: Slot, next: Slot }
 
-// The labels have a list of their own, since a comparison reads nothing else.
+// A comparison nearly always needs only the high parts of its labels. They take two bytes each, in
+// a list of their own, so that a long chain's stay in the cache.
 pub type Chain {
   links: List<Links>,
-  labels: List<Label>,
+  highs: List<u16>,
+  lows: List<u32>,
   pub readonly order: ProofOnly<List<Slot>>,  // The slots in the chain, beginning with the head.
-}
-  claim @links.size == @labels.size
-  claim @order.size >= 1 and @order[0] == head
-  claim every slot in @order { slot < @links.size }
+} where highs.size == links.size and lows.size == links.size
+  tested claim @links.size <= max_slots
+  tested claim @order.size >= 1 and @order[0] == head
+  tested claim every slot in @order { slot < @links.size }
   // The links lead through the order both ways, and then back to the head.
-  claim every i in 1..@order.size {
+  tested claim every i in 1..@order.size {
     @links[@order[i - 1]].next == @order[i] and @links[@order[i]].previous == @order[i - 1]
   }
-  claim @links[head].previous == @order[@order.size - 1]
-  claim @links[@order[@order.size - 1]].next == head
+  tested claim @links[head].previous == @order[@order.size - 1]
+  tested claim @links[@order[@order.size - 1]].next == head
   // The labels rise along it.
-  claim @labels[head] == 0
-  claim every j in 0..@order.size {
-    every i in 0..j { @labels[@order[i]] < @labels[@order[j]] }
+  tested claim @label(head) == 0
+  tested claim every j in 0..@order.size {
+    every i in 0..j { @label(@order[i]) < @label(@order[j]) }
   }
 
-// The `width` labels from `low` on, and the `count` slots from `first` on that have them.
+// The `width` labels from `low` on, to be shared by the `count` slots from `first` on, or by as
+// many of those as there are before the end of the chain.
 type Block { low: Int, width: Int, first: Slot, count: Int }
 
 pub fn Chain.new() -> Chain {
-  claim result.order == [head]
+  tested claim result.order == [head]
 
-  Chain { links: [Links { previous: head, next: head }], labels: [0], order: proof_only([head]) }
+  Chain {
+    links: [Links { previous: head, next: head }],
+    highs: [0],
+    lows: [0],
+    order: proof_only([head]),
+  }
 }
+
+// How many slots have ever been in the chain, including the head.
+pub fn Chain.slot_count(self) -> Size { @links.size }
 
 // How many slots come before this one, or -1 if it isn't in the chain.
 pub spec fn Chain.position(self, slot: Slot) -> Int { @order.find(slot) else -1 }
 
 pub fn Chain.next(self, slot: Slot) -> Slot {
   proved require @order.has(slot)
-  claim result == (@order.get(@position(slot) + 1) else head)
+  tested claim result == (@order.get(@position(slot) + 1) else head)
 
   @links[slot].next
 }
 
 pub fn Chain.previous(self, slot: Slot) -> Slot {
   proved require @order.has(slot)
-  claim result == @order[(if slot == head { @order.size } else { @position(slot) }) - 1]
+  tested claim result == @order[(if slot == head { @order.size } else { @position(slot) }) - 1]
 
   @links[slot].previous
 }
 
-pub fn Chain.is_before(self, a: Slot, b: Slot) -> Bool {
+pub inline fn Chain.is_before(self, a: Slot, b: Slot) -> Bool {
   proved require @order.has(a) and @order.has(b)
-  claim result == (@position(a) < @position(b))
+  tested claim result == (@position(a) < @position(b))
 
-  @labels[a] < @labels[b]
+  if @highs[a] != @highs[b] { @highs[a] < @highs[b] } else { @lows[a] < @lows[b] }
 }
 
-// Puts a slot that isn't in the chain right after one that is.
+// Puts a slot that isn't in the chain right after one that is. A slot that has never been in the
+// chain has to be the lowest such.
 pub fn Chain.link_after(edit self, anchor: Slot, slot: Slot) {
   spec at = (old self).position(anchor) + 1
 
-  proved require @order.has(anchor) and not @order.has(slot)
-  claim @order == (old @order)[..at] + [slot] + (old @order)[at..]
+  proved require @order.has(anchor) and not @order.has(slot) and slot <= @slot_count()
+  tested claim @order == (old @order)[..at] + [slot] + (old @order)[at..]
+  tested claim @slot_count() == max((old self).slot_count(), Int(slot) + 1)
 
-  if @gap_after(anchor) < 2 { @spread(@roomy_block_around(anchor)) }
-  label = @free_label_after(anchor)
+  label = @free_label_after(anchor) else @make_room_after(anchor)
+  if slot == @links.size {
+    @links.push(Links { previous: head, next: head })
+    @highs.push(u16(label / per_high))
+    @lows.push(u32(label % per_high))
+  } else {
+    @highs[slot] = u16(label / per_high)
+    @lows[slot] = u32(label % per_high)
+  }
+
   next = @links[anchor].next
-
-  @links.grow_to(Int(slot) + 1, Links { previous: head, next: head })
-  @labels.grow_to(Int(slot) + 1, 0)
-  @labels[slot] = label
   @links[slot] = Links { previous: anchor, next }
   @links[anchor].next = slot
   @links[next].previous = slot
@@ -111,7 +129,7 @@ pub fn Chain.unlink(edit self, slot: Slot) {
   spec at = (old self).position(slot)
 
   proved require @order.has(slot) and slot != head
-  claim @order == (old @order).without(at)
+  tested claim @order == (old @order).without(at)
 
   Links { previous, next } = @links[slot]
   @links[previous].next = next
@@ -119,77 +137,102 @@ pub fn Chain.unlink(edit self, slot: Slot) {
   @order = proof_only(@order.without(at))
 }
 
-// How far it is from a slot's label to the next slot's, or else to the end of the labels.
-fn Chain.gap_after(self, slot: Slot) -> Int {
-  proved require @order.has(slot)
+fn Chain.label(self, slot: Slot) -> Label { Int(@highs[slot]) * per_high + @lows[slot] }
 
-  next = @links[slot].next
-  (if next == head { label_count } else { @labels[next] }) - @labels[slot]
-}
+// The base 2 logarithm of the number of slots, rounded up.
+fn Chain.log_size(self) -> Int { (@links.size - 1).bit_width() }
 
-// Chooses a label inside the gap after a slot, which has to be 2 or more.
-fn Chain.free_label_after(self, anchor: Slot) -> Label {
-  proved require @order.has(anchor) and @gap_after(anchor) >= 2
-  claim @labels[anchor] < result < @labels[anchor] + @gap_after(anchor)
+// A slot at either end of the chain is labelled this far from its neighbour. It's as far as it can
+// be, so that few slots share a high part, while a chain that's built in order never runs out.
+fn Chain.end_stride(self) -> Int { (label_count / 64) >> @log_size() }
 
-  gap = @gap_after(anchor)
-  is_first = anchor == head
-  is_last = @links[anchor].next == head
-  offset = if is_first and not is_last {
-    gap - min(gap / 2, end_stride)
-  } else if is_last and not is_first {
-    min(gap / 2, end_stride)
-  } else {
-    gap / 2
+// Chooses a label between a slot's and the next slot's, or returns none if there isn't room.
+fn Chain.free_label_after(self, anchor: Slot) -> Label? {
+  proved require @order.has(anchor)
+  tested claim if result is some(label) {
+    @label(anchor) < label and (@next(anchor) == head or label < @label(@next(anchor)))
   }
 
-  @labels[anchor] + offset
+  next = @next(anchor)
+  if next == head {
+    return if anchor == head { label_count / 2 } else { Label.of(@label(anchor) + @end_stride()) }
+  }
+
+  upper = @label(next)
+  if anchor == head {
+    return if upper > @end_stride() { upper - @end_stride() } else { none }
+  }
+
+  gap = upper - @label(anchor)
+  if gap < 2 { none } else { @label(anchor) + gap / 2 }
+}
+
+// Relabels some slots, and returns a label that's then free after this one.
+fn Chain.make_room_after(edit self, anchor: Slot) -> Label {
+  proved require @order.has(anchor) and @order.size >= 2
+  tested claim @order == old @order and @links == old @links
+  tested claim @label(anchor) < result and (@next(anchor) == head or result < @label(@next(anchor)))
+
+  @spread(@block_to_spread(anchor))
+  @free_label_after(anchor) else panic("a block that has been spread has room")
+}
+
+// The block that has to be spread when there's no free label after a slot.
+fn Chain.block_to_spread(self, anchor: Slot) -> Block {
+  proved require @order.has(anchor) and @order.size >= 2
+  tested claim @can_spread(result)
+
+  is_at_end = anchor == head or @next(anchor) == head
+  if not is_at_end and @roomy_block_around(anchor) is some(block) { return block }
+
+  margin = label_count / 8
+  Block { low: margin, width: label_count - 2 * margin, first: @next(head), count: @links.size - 1 }
 }
 
 // The lowest label of the block of this level that holds a label.
 fn block_start(label: Label, level: Int) -> Label {
   require 0 <= level <= top_level
-  claim result <= label < result + (1 << (2 * level)) <= label_count
+  tested claim result <= label < result + (1 << (3 * level)) <= label_count
 
-  label >> (2 * level) << (2 * level)
+  label >> (3 * level) << (3 * level)
 }
 
-// The block's slots are exactly those whose labels are in it, and each can have two labels.
+// The block's labels lie between those of the slots around it, and each of its slots can have two.
 spec fn Chain.can_spread(self, block: Block) -> Bool {
   start = @position(block.first)
-  end = start + block.count
-  0 <= start < end <= @order.size
+  end = min(start + block.count, @order.size)
+  0 <= start < end
     and 0 <= block.low
     and block.low + block.width <= label_count
     and 2 * block.count <= block.width
-    and block.low <= @labels[block.first]
-    and (start == 0 or @labels[@order[start - 1]] < block.low)
-    and (end == @order.size or @labels[@order[end]] >= block.low + block.width)
+    and (if start == 0 { block.low == 0 } else { @label(@order[start - 1]) < block.low })
+    and (end == @order.size or @label(@order[end]) >= block.low + block.width)
 }
 
-// Finds the smallest block above level 0 that holds a slot and isn't crowded. Each level only
+// Finds the smallest block, below the top one, that holds a slot and isn't crowded. Each level only
 // counts the slots that the one below it didn't.
-fn Chain.roomy_block_around(self, slot: Slot) -> Block {
+fn Chain.roomy_block_around(self, slot: Slot) -> Block? {
   proved require @order.has(slot)
-  claim @can_spread(result)
-  claim @position(result.first) <= @position(slot) < @position(result.first) + result.count
+  tested claim if result is some(block) {
+    @can_spread(block)
+      and @position(block.first) <= @position(slot) < @position(block.first) + block.count
+  }
 
   var first = slot, last = slot, count = 1
   spec var start = @position(slot)
   spec total = @order.size
-  proof pigeonhole_in_range(@order, linked => Int(linked), 0, max_slots)
-  for level in 1..=top_level {
+  for level in 1..top_level {
     invariant 0 <= start <= @position(slot) < start + count <= @order.size
     invariant first == @order[start] and last == @order[start + count - 1]
-    invariant @labels[first] >= block_start(@labels[slot], level - 1)
+    invariant @label(first) >= block_start(@label(slot), level - 1)
 
-    width = 1 << (2 * level)
-    low = block_start(@labels[slot], level)
+    width = 1 << (3 * level)
+    low = block_start(@label(slot), level)
 
-    while first != head and @labels[@links[first].previous] >= low {
+    while first != head and @label(@links[first].previous) >= low {
       invariant 0 <= start <= @position(slot) < start + count <= @order.size
       invariant first == @order[start] and last == @order[start + count - 1]
-      invariant @labels[first] >= low
+      invariant @label(first) >= low
       decreases start
 
       first = @links[first].previous
@@ -197,7 +240,7 @@ fn Chain.roomy_block_around(self, slot: Slot) -> Block {
       spec start -= 1
     }
 
-    while @links[last].next != head and @labels[@links[last].next] < low + width {
+    while @links[last].next != head and @label(@links[last].next) < low + width {
       invariant @position(slot) < start + count <= @order.size
       invariant last == @order[start + count - 1]
       decreases total - count
@@ -207,39 +250,24 @@ fn Chain.roomy_block_around(self, slot: Slot) -> Block {
     }
 
     prove @position(first) == start
-    if count <= 1 << level { return Block { low, width, first, count } }
+    if count <= 1 << (@log_size() * level / top_level) { return Block { low, width, first, count } }
   }
 
-  panic("the top block has room for every slot")
+  none
 }
 
-// Labels a block's slots evenly. If it isn't crowded, that leaves a gap of 2 or more after each.
+// Labels a block's slots evenly, which leaves a gap of 2 or more after each.
 fn Chain.spread(edit self, block: Block) {
-  spec start = (old self).position(block.first)
-
   proved require @can_spread(block)
-  claim @order == old @order and @links == old @links
-  claim every i in start..start + block.count { @gap_after(@order[i]) >= 2 }
+  tested claim @order == old @order and @links == old @links
 
   step = block.width / block.count
-  prove step >= 2 and step * block.count <= block.width
   var slot = block.first, label = block.low
-  for done in 0..block.count {
-    invariant label == block.low + done * step
-    invariant done == block.count or slot == @order[start + done]
-    invariant every i in 0..@order.size {
-      if i < start or i >= start + done { @labels[@order[i]] == (old @labels)[@order[i]] }
-    }
-
-    invariant every i in start..start + done { block.low <= @labels[@order[i]] <= label - 2 }
-    invariant every j in start..start + done {
-      every i in start..j { @labels[@order[i]] + 2 <= @labels[@order[j]] }
-    }
-
-    invariant done == 0 or @labels[block.first] == block.low
-
-    @labels[slot] = label
+  for _ in 0..block.count {
+    @highs[slot] = u16(label / per_high)
+    @lows[slot] = u32(label % per_high)
     label += step
     slot = @links[slot].next
+    if slot == head { break }
   }
 }

@@ -20,7 +20,7 @@ fn expect_order(chain: Chain, slots: [Slot]) {
     previous = slot
   }
 
-  expect chain.previous(head) == previous and chain.labels[head] == 0
+  expect chain.previous(head) == previous and chain.label(head) == 0
 }
 
 test "a slot is linked right after its anchor, and can be linked again elsewhere" {
@@ -40,11 +40,15 @@ test "a slot is linked right after its anchor, and can be linked again elsewhere
 fn labelled(labels: [Label]) -> Chain {
   var chain = Chain.new()
   for at in 0..labels.size { chain.link_after(Slot(at), Slot(at + 1)) }
-  for at, label in labels { chain.labels[at + 1] = label }
+  for at, label in labels {
+    chain.highs[at + 1] = u16(label / per_high)
+    chain.lows[at + 1] = u32(label % per_high)
+  }
+
   chain
 }
 
-fn Chain.labels_in_order(self) -> List<Label> { @walk().map(slot => @labels[slot]) }
+fn Chain.labels_in_order(self) -> List<Label> { @walk().map(slot => @label(slot)) }
 
 test "nothing is relabelled while there's a free label" {
   var chain = labelled([16, 18])
@@ -52,29 +56,50 @@ test "nothing is relabelled while there's a free label" {
   expect chain.labels_in_order() == [16, 17, 18]
 }
 
-test "only the smallest block that isn't crowded is relabelled" {
-  var pair = labelled([15, 16, 17, 20])
-  pair.link_after(2, 5)
-  expect pair.labels_in_order() == [15, 16, 17, 18, 20]
+test "labels that share a high part are compared by their low parts" {
+  chain = labelled([5, 6, per_high - 1, per_high, per_high + 1, 2 * per_high])
+  expect_order(chain, [1, 2, 3, 4, 5, 6])
+}
 
-  // Three slots crowd 16..20, so it takes 16..32, which has four.
-  var crowd = labelled([15, 16, 17, 18, 31, 32])
+// In a chain of up to 8 slots, the blocks of up to 2^15 labels may hold one, and those of up to
+// 2^30 may hold two.
+const block = 1 << 18
+
+test "only the smallest block that isn't crowded is relabelled" {
+  var pair = labelled([block - 1, block + 16, block + 17, 2 * block])
+  pair.link_after(2, 5)
+  expect pair.labels_in_order() == [block - 1, block, block * 5 / 4, block * 3 / 2, 2 * block]
+
+  // Three slots crowd every block below one of 2^33 labels, which has four.
+  wide = 1 << 33
+  var crowd = labelled([wide - 1, wide + 16, wide + 17, wide + 18, 2 * wide - 1, 2 * wide])
   crowd.link_after(3, 7)
-  expect crowd.labels_in_order() == [15, 16, 20, 22, 24, 28, 32]
+  eighths = [8, 10, 11, 12, 14].map(n => wide * n / 8)
+  expect crowd.labels_in_order() == [wide - 1] + eighths + [2 * wide]
 }
 
 test "room is made next to a neighbour that's in another block" {
-  var chain = labelled([19, 20])
+  var chain = labelled([23, 24])
   chain.link_after(1, 3)
-  expect chain.labels_in_order() == [16, 18, 20]
+  expect chain.labels_in_order() == [16, 20, 24]
 }
 
 test "room is made at the lowest label and at the highest" {
-  var chain = labelled([1, label_count - 1])
-  chain.link_after(head, 3)
-  chain.link_after(2, 4)
-  expect_order(chain, [3, 1, 2, 4])
-  expect chain.labels_in_order() == [1, 2, label_count - 4, label_count - 2]
+  eighth = label_count / 8
+  var low = labelled([1, label_count - 1]), high = labelled([1, label_count - 1])
+  stride = low.end_stride()
+  low.link_after(head, 3)
+  expect_order(low, [3, 1, 2])
+  expect low.labels_in_order() == [eighth - stride, eighth, 4 * eighth]
+  high.link_after(2, 3)
+  expect_order(high, [1, 2, 3])
+  expect high.labels_in_order() == [eighth, 4 * eighth, 4 * eighth + stride]
+}
+
+test "the whole chain is spread when every smaller block is crowded" {
+  var chain = labelled([1, 2, 3, 4, 5, 6])
+  chain.link_after(3, 7)
+  expect chain.labels_in_order() == [2, 4, 6, 7, 8, 10, 12].map(n => label_count / 16 * n)
 }
 
 // The labels start packed against both ends and the middle, so that most steps relabel.
@@ -98,12 +123,16 @@ test "labels keep rising wherever slots are linked and unlinked" (steps: List<(u
 
 // Links a slot, and returns the size of the block that had to be counted and spread for it.
 fn Chain.link_counting_work(edit self, anchor: Slot, slot: Slot) -> Int {
-  work = if @gap_after(anchor) < 2 { @roomy_block_around(anchor).count } else { 0 }
+  work = if @free_label_after(anchor) is none { @block_to_spread(anchor).count } else { 0 }
   @link_after(anchor, slot)
   work
 }
 
-type Attack = after_oldest | before_oldest | after_newest | narrower_side | either_side
+fn Chain.gap_after(self, slot: Slot) -> Int {
+  (if @next(slot) == head { label_count } else { @label(@next(slot)) }) - @label(slot)
+}
+
+type Attack = after_oldest | before_oldest | after_newest | narrower_side | either_side | near_back
 
 fn Chain.anchor_for(self, attack: Attack, newest: Slot, edit rng: random.Rng) -> Slot {
   previous = @previous(newest)
@@ -113,6 +142,7 @@ fn Chain.anchor_for(self, attack: Attack, newest: Slot, edit rng: random.Rng) ->
     :after_newest => newest
     :narrower_side => if @gap_after(previous) < @gap_after(newest) { previous } else { newest }
     :either_side => if rng.below(2) == 0 { previous } else { newest }
+    :near_back => if rng.below(20_000) == 0 { @previous(head) } else { @previous(@previous(head)) }
   }
 }
 
@@ -144,4 +174,20 @@ test "a chain that grows at its ends isn't relabelled" {
     anchor = if n % 2 == 0 { head } else { chain.previous(head) }
     expect chain.link_counting_work(anchor, Slot(n)) == 0
   }
+}
+
+test "moving slots to one end relabels less than one slot for every four moves" {
+  size = each(2, 3, 64, 65, 1000)
+  to_front = each(true, false)
+
+  var chain = Chain.new(), work = 0
+  for n in 1..=size { chain.link_after(head, Slot(n)) }
+  for _ in 0..200 * size {
+    slot = if to_front { chain.previous(head) } else { chain.next(head) }
+    chain.unlink(slot)
+    work += chain.link_counting_work(if to_front { head } else { chain.previous(head) }, slot)
+  }
+
+  expect 0 < work < 50 * size
+  expect_order(chain, chain.walk())
 }
