@@ -21,6 +21,10 @@ const label_count = 1 << (3 * top_level)
 // A chain has at most this many slots, including the head, which keeps c from going over 4.
 pub const max_slots = 1 << 31
 
+// Slots often come in runs, each beside the last. Halving the gap each time would soon use it up,
+// so a slot that continues a run takes only 1/128 of it.
+const run_share = 128
+
 // A label is kept in two parts, and this is what 1 in the high part is worth.
 const per_high = 1 << 32
 
@@ -39,6 +43,7 @@ pub type Chain {
   links: List<Links>,
   highs: List<u16>,
   lows: List<u32>,
+  newest: Slot,                               // The slot that was linked last.
   pub readonly order: ProofOnly<List<Slot>>,  // The slots in the chain, beginning with the head.
 } where highs.size == links.size and lows.size == links.size
   tested claim @links.size <= max_slots
@@ -67,6 +72,7 @@ pub fn Chain.new() -> Chain {
     links: [Links { previous: head, next: head }],
     highs: [0],
     lows: [0],
+    newest: head,
     order: proof_only([head]),
   }
 }
@@ -121,6 +127,7 @@ pub fn Chain.link_after(edit self, anchor: Slot, slot: Slot) {
   @links[slot] = Links { previous: anchor, next }
   @links[anchor].next = slot
   @links[next].previous = slot
+  @newest = slot
   @order = proof_only(@order[..at] + [slot] + @order[at..])
 }
 
@@ -163,8 +170,18 @@ fn Chain.free_label_after(self, anchor: Slot) -> Label? {
     return if upper > @end_stride() { upper - @end_stride() } else { none }
   }
 
-  gap = upper - @label(anchor)
-  if gap < 2 { none } else { @label(anchor) + gap / 2 }
+  lower = @label(anchor)
+  gap = upper - lower
+  if gap < 2 { return none }
+
+  // A run that's going forward isn't ended by putting something just before its last slot.
+  if anchor == @newest or @previous(anchor) == @newest {
+    lower + gap / run_share + 1
+  } else if next == @newest {
+    upper - gap / run_share - 1
+  } else {
+    lower + gap / 2
+  }
 }
 
 // Relabels some slots, and returns a label that's then free after this one.

@@ -45,6 +45,7 @@ fn labelled(labels: [Label]) -> Chain {
     chain.lows[at + 1] = u32(label % per_high)
   }
 
+  chain.newest = Slot(labels.size + 1)  // No run is under way.
   chain
 }
 
@@ -172,6 +173,14 @@ test "a chain that grows at its ends isn't relabelled" {
   var chain = Chain.new()
   for n in 1..=10_000 {
     anchor = if n % 2 == 0 { head } else { chain.previous(head) }
+    expect chain.link_counting_work(anchor, Slot(n)) == 0
+  }
+}
+
+test "a run of a thousand slots in one gap isn't relabelled" {
+  var chain = labelled([1 << 30, 2 << 30]), goes_forward = each(true, false)
+  for n in 3..1003 {
+    anchor = if goes_forward { chain.previous(2) } else { 1 }
     expect chain.link_counting_work(anchor, Slot(n)) == 0
   }
 }
