@@ -35,7 +35,12 @@ type Label = Int where 0 <= it < label_count
 // the label 0, so linking and unlinking have no special cases.
 pub const head: Slot = 0
 
-type Links { previous: Slot, next: Slot }
+// A slot links to the one before it, and to the second one after it. A walk can then follow two
+// trails at once, and so waits for memory half as often.
+type Links { previous: Slot, second: Slot }
+
+// Where a walk has got to: a slot, and the one after it.
+pub type Cursor { pub readonly slot: Slot, next: Slot }
 
 // A comparison nearly always needs only the high parts of its labels. They take two bytes each, in
 // a list of their own, so that a long chain's stay in the cache.
@@ -49,12 +54,12 @@ pub type Chain {
   tested claim @links.size <= max_slots
   tested claim @order.size >= 1 and @order[0] == head
   tested claim every slot in @order { slot < @links.size }
-  // The links lead through the order both ways, and then back to the head.
-  tested claim every i in 1..@order.size {
-    @links[@order[i - 1]].next == @order[i] and @links[@order[i]].previous == @order[i - 1]
-  }
+  // The links lead through the order both ways, and then round to the head.
+  tested claim every i in 1..@order.size { @links[@order[i]].previous == @order[i - 1] }
   tested claim @links[head].previous == @order[@order.size - 1]
-  tested claim @links[@order[@order.size - 1]].next == head
+  tested claim every i in 2..@order.size { @links[@order[i - 2]].second == @order[i] }
+  tested claim @order.size < 2 or @links[@order[@order.size - 2]].second == head
+  tested claim @links[@order[@order.size - 1]].second == (@order.get(1) else head)
   // The labels rise along it.
   tested claim @label(head) == 0
   tested claim every j in 0..@order.size {
@@ -69,7 +74,7 @@ pub fn Chain.new() -> Chain {
   tested claim result.order == [head]
 
   Chain {
-    links: [Links { previous: head, next: head }],
+    links: [Links { previous: head, second: head }],
     highs: [0],
     lows: [0],
     newest: head,
@@ -87,7 +92,7 @@ pub fn Chain.next(self, slot: Slot) -> Slot {
   proved require @order.has(slot)
   tested claim result == (@order.get(@position(slot) + 1) else head)
 
-  @links[slot].next
+  @links[@links[slot].previous].second
 }
 
 pub fn Chain.previous(self, slot: Slot) -> Slot {
@@ -95,6 +100,26 @@ pub fn Chain.previous(self, slot: Slot) -> Slot {
   tested claim result == @order[(if slot == head { @order.size } else { @position(slot) }) - 1]
 
   @links[slot].previous
+}
+
+// Starts a walk at a slot.
+pub fn Chain.cursor_at(self, slot: Slot) -> Cursor {
+  proved require @order.has(slot)
+  tested claim result.slot == slot and @is_on(result)
+
+  Cursor { slot, next: @next(slot) }
+}
+
+// Takes a walk on to the next slot.
+pub fn Chain.advance(self, cursor: Cursor) -> Cursor {
+  proved require @is_on(cursor)
+  tested claim result.slot == @next(cursor.slot) and @is_on(result)
+
+  Cursor { slot: cursor.next, next: @links[cursor.slot].second }
+}
+
+pub spec fn Chain.is_on(self, cursor: Cursor) -> Bool {
+  @order.has(cursor.slot) and cursor.next == (@order.get(@position(cursor.slot) + 1) else head)
 }
 
 pub inline fn Chain.is_before(self, a: Slot, b: Slot) -> Bool {
@@ -115,7 +140,7 @@ pub fn Chain.link_after(edit self, anchor: Slot, slot: Slot) {
 
   label = @free_label_after(anchor) else @make_room_after(anchor)
   if slot == @links.size {
-    @links.push(Links { previous: head, next: head })
+    @links.push(Links { previous: head, second: head })
     @highs.push(u16(label / per_high))
     @lows.push(u32(label % per_high))
   } else {
@@ -123,9 +148,12 @@ pub fn Chain.link_after(edit self, anchor: Slot, slot: Slot) {
     @lows[slot] = u32(label % per_high)
   }
 
-  next = @links[anchor].next
-  @links[slot] = Links { previous: anchor, next }
-  @links[anchor].next = slot
+  // The order matters when the head is alone, since it's then the anchor and both its neighbours.
+  previous = @links[anchor].previous
+  next = @links[previous].second
+  @links[previous].second = slot
+  @links[slot] = Links { previous: anchor, second: @links[anchor].second }
+  @links[anchor].second = next
   @links[next].previous = slot
   @newest = slot
   @order = proof_only(@order[..at] + [slot] + @order[at..])
@@ -138,8 +166,11 @@ pub fn Chain.unlink(edit self, slot: Slot) {
   proved require @order.has(slot) and slot != head
   tested claim @order == (old @order).without(at)
 
-  Links { previous, next } = @links[slot]
-  @links[previous].next = next
+  // The order matters when this leaves the head alone, since the slot is then its own second.
+  previous = @links[slot].previous
+  next = @links[previous].second
+  @links[@links[previous].previous].second = next
+  @links[previous].second = @links[slot].second
   @links[next].previous = previous
   @order = proof_only(@order.without(at))
 }
@@ -235,12 +266,12 @@ fn Chain.roomy_block_around(self, slot: Slot) -> Block? {
       and @position(block.first) <= @position(slot) < @position(block.first) + block.count
   }
 
-  var first = slot, last = slot, count = 1
+  var first = slot, last = @cursor_at(slot), count = 1
   spec var start = @position(slot)
   spec total = @order.size
   for level in 1..top_level {
     invariant 0 <= start <= @position(slot) < start + count <= @order.size
-    invariant first == @order[start] and last == @order[start + count - 1]
+    invariant first == @order[start] and last.slot == @order[start + count - 1] and @is_on(last)
     invariant @label(first) >= block_start(@label(slot), level - 1)
 
     width = 1 << (3 * level)
@@ -248,7 +279,7 @@ fn Chain.roomy_block_around(self, slot: Slot) -> Block? {
 
     while first != head and @label(@links[first].previous) >= low {
       invariant 0 <= start <= @position(slot) < start + count <= @order.size
-      invariant first == @order[start] and last == @order[start + count - 1]
+      invariant first == @order[start] and last.slot == @order[start + count - 1] and @is_on(last)
       invariant @label(first) >= low
       decreases start
 
@@ -257,12 +288,12 @@ fn Chain.roomy_block_around(self, slot: Slot) -> Block? {
       spec start -= 1
     }
 
-    while @links[last].next != head and @label(@links[last].next) < low + width {
+    while last.next != head and @label(last.next) < low + width {
       invariant @position(slot) < start + count <= @order.size
-      invariant last == @order[start + count - 1]
+      invariant last.slot == @order[start + count - 1] and @is_on(last)
       decreases total - count
 
-      last = @links[last].next
+      last = @advance(last)
       count += 1
     }
 
@@ -279,12 +310,12 @@ fn Chain.spread(edit self, block: Block) {
   tested claim @order == old @order and @links == old @links
 
   step = block.width / block.count
-  var slot = block.first, label = block.low
+  var cursor = @cursor_at(block.first), label = block.low
   for _ in 0..block.count {
-    @highs[slot] = u16(label / per_high)
-    @lows[slot] = u32(label % per_high)
+    @highs[cursor.slot] = u16(label / per_high)
+    @lows[cursor.slot] = u32(label % per_high)
     label += step
-    slot = @links[slot].next
-    if slot == head { break }
+    cursor = @advance(cursor)
+    if cursor.slot == head { break }
   }
 }

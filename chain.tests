@@ -13,13 +13,16 @@ fn Chain.walk(self) -> List<Slot> {
 
 fn expect_order(chain: Chain, slots: [Slot]) {
   expect chain.walk() == slots
-  var previous = head
+  var previous = head, cursor = chain.cursor_at(head)
   for slot in slots {
+    cursor = chain.advance(cursor)
+    expect cursor.slot == slot
     expect chain.previous(slot) == previous
     expect chain.is_before(previous, slot) and not chain.is_before(slot, previous)
     previous = slot
   }
 
+  expect chain.advance(cursor) == chain.cursor_at(head)
   expect chain.previous(head) == previous and chain.label(head) == 0
 }
 
@@ -34,6 +37,18 @@ test "a slot is linked right after its anchor, and can be linked again elsewhere
   expect_order(chain, [1, 3])
   chain.link_after(head, 2)
   expect_order(chain, [2, 1, 3])
+}
+
+test "a chain can be emptied in any order, and filled again" {
+  var chain = Chain.new(), slots: List<Slot> = [1, 2, 3]
+  for slot in slots { chain.link_after(slot - 1, slot) }
+  while not slots.is_empty() {
+    chain.unlink(slots.remove(each(0..slots.size)))
+    expect_order(chain, slots)
+  }
+
+  chain.link_after(head, 2)
+  expect_order(chain, [2])
 }
 
 // A chain of the slots 1, 2, 3 and so on, with these labels.

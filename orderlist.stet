@@ -6,7 +6,7 @@
 pub module
 
 import ./arena { Arena }
-import ./chain { Chain, Slot, head, max_slots }
+import ./chain { Chain, Cursor, Slot, head, max_slots }
 
 pub type Handle<T> = arena.Handle<T>
 pub type StaleHandle = arena.StaleHandle
@@ -202,37 +202,46 @@ pub fn OrderList.previous(self, handle: Handle<T>) -> Handle<T>? fails StaleHand
 
 // Every item's handle, from the front, as in `for handle in list.handles()`.
 pub fn OrderList.handles(self) -> Handles<T> {
-  claim result.remaining() == @items
+  tested claim result.remaining() == @items
 
-  Handles { list: self, visited: head }
+  Handles { list: self, cursor: @chain.cursor_at(@chain.next(head)) }
 }
 
 // Every item's value, from the front. The values aren't copied.
 pub fn OrderList.values(self) -> Values<T> { Values { handles: @handles() } }
 
-pub type Handles<T> { list: read OrderList<T>, visited: Slot }
-  claim @list.chain.order.has(@visited)
+// The cursor is at the item that comes next, or at the head once there are no more.
+pub type Handles<T> { list: read OrderList<T>, cursor: Cursor }
+  tested claim @list.chain.is_on(@cursor)
 
-pub spec fn Handles.remaining(self) -> [Handle<T>] { @list.items[@list.chain.position(@visited)..] }
+pub spec fn Handles.remaining(self) -> [Handle<T>] {
+  if @cursor.slot == head { [] } else { @list.items[@list.chain.position(@cursor.slot) - 1..] }
+}
 
 pub Handles<T> is Iterator {
   fn next(edit self) -> Handle<T>? {
-    claim result == (old self).remaining().first()
-    claim if result is some(handle) { (old self).remaining() == [handle] + @remaining() }
+    tested claim result == (old self).remaining().first()
+    tested claim if result is some(handle) { (old self).remaining() == [handle] + @remaining() }
     claim never panics
 
-    handle = try @list.arena.handle_at(@list.chain.next(@visited))
-    @visited = handle.slot()
-    handle
+    slot = try @next_slot()
+    @list.arena.handle_at(slot)
   }
+}
+
+fn Handles.next_slot(edit self) -> Slot? {
+  slot = @cursor.slot
+  if slot == head { return none }
+  @cursor = @list.chain.advance(@cursor)
+  slot
 }
 
 pub type Values<T> { handles: Handles<T> }
 
 pub Values<T> is Iterator {
   fn next(edit self) -> read T? {
-    handle = try @handles.next()
-    @handles.list.arena.value_at(handle.slot())
+    slot = try @handles.next_slot()
+    @handles.list.arena.value_at(slot)
   }
 }
 
