@@ -46,7 +46,7 @@ pub type Arena<T> {
   generations: List<u32>,
   values: List<T?>,
   vacant: List<Slot>,
-}
+} where generations.size <= values.size
   tested claim 1 <= @values.size <= @slot_limit
   tested claim @generations.is_empty() or @generations.size == @values.size
   tested claim every slot in 1..@values.size {
@@ -68,6 +68,9 @@ pub fn Arena.new(slot_limit: Int) -> Arena<T> {
 
   Arena { slot_limit, generations: [], values: [none], vacant: [] }
 }
+
+// How many slots have been made, including the head's.
+pub fn Arena.slot_count(self) -> Size { @values.size }
 
 pub fn Arena.has(self, handle: Handle<T>) -> Bool {
   if handle.slot() < @generations.size {

@@ -131,7 +131,7 @@ pub inline fn Chain.is_before(self, a: Slot, b: Slot) -> Bool {
 
 // Puts a slot that isn't in the chain right after one that is. A slot that has never been in the
 // chain has to be the lowest such.
-pub fn Chain.link_after(edit self, anchor: Slot, slot: Slot) {
+pub inline fn Chain.link_after(edit self, anchor: Slot, slot: Slot) {
   spec at = (old self).position(anchor) + 1
 
   proved require @order.has(anchor) and not @order.has(slot) and slot <= @slot_count()
@@ -160,7 +160,7 @@ pub fn Chain.link_after(edit self, anchor: Slot, slot: Slot) {
 }
 
 // Takes a slot other than the head out of the chain.
-pub fn Chain.unlink(edit self, slot: Slot) {
+pub inline fn Chain.unlink(edit self, slot: Slot) {
   spec at = (old self).position(slot)
 
   proved require @order.has(slot) and slot != head
@@ -185,7 +185,7 @@ fn Chain.log_size(self) -> Int { (@links.size - 1).bit_width() }
 fn Chain.end_stride(self) -> Int { (label_count / 64) >> @log_size() }
 
 // Chooses a label between a slot's and the next slot's, or returns none if there isn't room.
-fn Chain.free_label_after(self, anchor: Slot) -> Label? {
+inline fn Chain.free_label_after(self, anchor: Slot) -> Label? {
   proved require @order.has(anchor)
   tested claim if result is some(label) {
     @label(anchor) < label and (@next(anchor) == head or label < @label(@next(anchor)))

@@ -29,6 +29,8 @@ pub type OrderList<T> {
   pub readonly size: Size,
   pub readonly items: ProofOnly<List<Handle<T>>>,  // Every item's handle, from the front.
 }
+  // With this, checking a handle is the only test that a comparison needs before it reads a label.
+  where arena.slot_count() == chain.slot_count()
   claim @items.size == @size and @chain.order.size == @size + 1
   claim every i, item in @items { @arena.has(item) and item.slot() == @chain.order[i + 1] }
   claim every handle: Handle<T> {
