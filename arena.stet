@@ -47,24 +47,24 @@ pub type Arena<T> {
   values: List<T?>,
   vacant: List<Slot>,
 } where generations.size <= values.size
-  tested claim 1 <= @values.size <= @slot_limit
-  tested claim @generations.is_empty() or @generations.size == @values.size
-  tested claim every slot in 1..@values.size {
+  claim 1 <= @values.size <= @slot_limit
+  claim @generations.is_empty() or @generations.size == @values.size
+  claim every slot in 1..@values.size {
     generation = @generations.get(slot) else 0
     generation <= retired and (@values[slot] is not none) == (generation % 2 == 0)
   }
   // The vacant list has only slots that can take a value, and has none of them twice.
-  tested claim every slot in @vacant {
+  claim every slot in @vacant {
     head < slot < @generations.size and @generations[slot] % 2 == 1 and @generations[slot] < retired
   }
-  tested claim every j in 0..@vacant.size {
+  claim every j in 0..@vacant.size {
     every i in 0..j { @vacant[i] != @vacant[j] }
   }
 
 // The chain's head counts toward the limit. Its slot never holds a value.
 pub fn Arena.new(slot_limit: Int) -> Arena<T> {
   require 1 <= slot_limit <= max_slots
-  tested claim every handle: Handle<T> { not result.has(handle) }
+  claim every handle: Handle<T> { not result.has(handle) }
 
   Arena { slot_limit, generations: [], values: [none], vacant: [] }
 }
@@ -97,16 +97,16 @@ pub fn Arena.value_at(self, slot: Slot) -> edit T {
 }
 
 pub fn Arena.add(edit self, take value: T) -> Handle<T> fails Full {
-  tested claim fails == (old self).is_full()
-  tested claim if fails { identical(self, old self) }
-  tested claim if succeeds {
+  claim fails == (old self).is_full()
+  claim if fails { identical(self, old self) }
+  claim if succeeds {
     result.slot() != head
       and not (old self).is_in_use(result.slot())
       and not (old self).has_expired(result)
   }
 
-  tested claim if succeeds { identical(@value_of(result), some(old value)) }
-  tested claim if succeeds { @keeps_all_but(result, old self) }
+  claim if succeeds { identical(@value_of(result), some(old value)) }
+  claim if succeeds { @keeps_all_but(result, old self) }
 
   slot = @vacant.pop() else return @add_in_new_slot(value)
   @values[slot] = some(value)
@@ -115,10 +115,10 @@ pub fn Arena.add(edit self, take value: T) -> Handle<T> fails Full {
 }
 
 pub fn Arena.remove(edit self, handle: Handle<T>) -> T fails StaleHandle {
-  tested claim succeeds == (old self).has(handle)
-  tested claim if fails { identical(self, old self) }
-  tested claim if succeeds { identical(some(result), (old self).value_of(handle)) }
-  tested claim if succeeds { @has_expired(handle) and @keeps_all_but(handle, old self) }
+  claim succeeds == (old self).has(handle)
+  claim if fails { identical(self, old self) }
+  claim if succeeds { identical(some(result), (old self).value_of(handle)) }
+  claim if succeeds { @has_expired(handle) and @keeps_all_but(handle, old self) }
 
   slot = @slot_of(handle)
   if @generations.is_empty() { @generations.grow_to(@values.size, 0) }

@@ -21,6 +21,9 @@ const label_count = 1 << (3 * top_level)
 // A chain has at most this many slots, including the head, which keeps c from going over 4.
 pub const max_slots = 1 << 31
 
+// When the whole chain is spread, this many labels are left free at each end.
+const end_margin = label_count / 8
+
 // Slots often come in runs, each beside the last. Halving the gap each time would soon use it up,
 // so a slot that continues a run takes only 1/128 of it.
 const run_share = 128
@@ -51,19 +54,21 @@ pub type Chain {
   newest: Slot,                               // The slot that was linked last.
   pub readonly order: ProofOnly<List<Slot>>,  // The slots in the chain, beginning with the head.
 } where highs.size == links.size and lows.size == links.size
-  tested claim @links.size <= max_slots
-  tested claim @order.size >= 1 and @order[0] == head
-  tested claim every slot in @order { slot < @links.size }
+  claim @links.size <= max_slots
+  claim @order.size >= 1 and @order[0] == head
+  claim every slot in @order { slot < @links.size }
   // The links lead through the order both ways, and then round to the head.
-  tested claim every i in 1..@order.size { @links[@order[i]].previous == @order[i - 1] }
-  tested claim @links[head].previous == @order[@order.size - 1]
-  tested claim every i in 2..@order.size { @links[@order[i - 2]].second == @order[i] }
-  tested claim @order.size < 2 or @links[@order[@order.size - 2]].second == head
-  tested claim @links[@order[@order.size - 1]].second == (@order.get(1) else head)
+  claim every i in 1..@order.size { @links[@order[i]].previous == @order[i - 1] }
+  claim @links[head].previous == @order[@order.size - 1]
+  claim every i in 2..@order.size { @links[@order[i - 2]].second == @order[i] }
+  claim @order.size < 2 or @links[@order[@order.size - 2]].second == head
+  claim @links[@order[@order.size - 1]].second == (@order.get(1) else head)
   // The labels rise along it.
-  tested claim @label(head) == 0
-  tested claim every j in 0..@order.size {
-    every i in 0..j { @label(@order[i]) < @label(@order[j]) }
+  claim label_in(@highs, @lows, head) == 0
+  claim every j in 0..@order.size {
+    every i in 0..j {
+      label_in(@highs, @lows, @order[i]) < label_in(@highs, @lows, @order[j])
+    }
   }
 
 // The `width` labels from `low` on, to be shared by the `count` slots from `first` on, or by as
@@ -71,7 +76,7 @@ pub type Chain {
 type Block { low: Int, width: Int, first: Slot, count: Int }
 
 pub fn Chain.new() -> Chain {
-  tested claim result.order == [head]
+  claim result.order == [head]
 
   Chain {
     links: [Links { previous: head, second: head }],
@@ -90,14 +95,14 @@ pub spec fn Chain.position(self, slot: Slot) -> Int { @order.find(slot) else -1 
 
 pub fn Chain.next(self, slot: Slot) -> Slot {
   proved require @order.has(slot)
-  tested claim result == (@order.get(@position(slot) + 1) else head)
+  claim result == (@order.get(@position(slot) + 1) else head)
 
   @links[@links[slot].previous].second
 }
 
 pub fn Chain.previous(self, slot: Slot) -> Slot {
   proved require @order.has(slot)
-  tested claim result == @order[(if slot == head { @order.size } else { @position(slot) }) - 1]
+  claim result == @order[(if slot == head { @order.size } else { @position(slot) }) - 1]
 
   @links[slot].previous
 }
@@ -105,7 +110,7 @@ pub fn Chain.previous(self, slot: Slot) -> Slot {
 // Starts a walk at a slot.
 pub fn Chain.cursor_at(self, slot: Slot) -> Cursor {
   proved require @order.has(slot)
-  tested claim result.slot == slot and @is_on(result)
+  claim result.slot == slot and @is_on(result)
 
   Cursor { slot, next: @next(slot) }
 }
@@ -113,7 +118,7 @@ pub fn Chain.cursor_at(self, slot: Slot) -> Cursor {
 // Takes a walk on to the next slot.
 pub fn Chain.advance(self, cursor: Cursor) -> Cursor {
   proved require @is_on(cursor)
-  tested claim result.slot == @next(cursor.slot) and @is_on(result)
+  claim result.slot == @next(cursor.slot) and @is_on(result)
 
   Cursor { slot: cursor.next, next: @links[cursor.slot].second }
 }
@@ -124,7 +129,7 @@ pub spec fn Chain.is_on(self, cursor: Cursor) -> Bool {
 
 pub inline fn Chain.is_before(self, a: Slot, b: Slot) -> Bool {
   proved require @order.has(a) and @order.has(b)
-  tested claim result == (@position(a) < @position(b))
+  claim result == (@position(a) < @position(b))
 
   if @highs[a] != @highs[b] { @highs[a] < @highs[b] } else { @lows[a] < @lows[b] }
 }
@@ -135,8 +140,8 @@ pub inline fn Chain.link_after(edit self, anchor: Slot, slot: Slot) {
   spec at = (old self).position(anchor) + 1
 
   proved require @order.has(anchor) and not @order.has(slot) and slot <= @slot_count()
-  tested claim @order == (old @order)[..at] + [slot] + (old @order)[at..]
-  tested claim @slot_count() == max((old self).slot_count(), Int(slot) + 1)
+  claim @order == (old @order)[..at] + [slot] + (old @order)[at..]
+  claim @slot_count() == max((old self).slot_count(), Int(slot) + 1)
 
   label = @free_label_after(anchor) else @make_room_after(anchor)
   if slot == @links.size {
@@ -164,7 +169,7 @@ pub inline fn Chain.unlink(edit self, slot: Slot) {
   spec at = (old self).position(slot)
 
   proved require @order.has(slot) and slot != head
-  tested claim @order == (old @order).without(at)
+  claim @order == (old @order).without(at)
 
   // The order matters when this leaves the head alone, since the slot is then its own second.
   previous = @links[slot].previous
@@ -187,7 +192,7 @@ fn Chain.end_stride(self) -> Int { (label_count / 64) >> @log_size() }
 // Chooses a label between a slot's and the next slot's, or returns none if there isn't room.
 inline fn Chain.free_label_after(self, anchor: Slot) -> Label? {
   proved require @order.has(anchor)
-  tested claim if result is some(label) {
+  claim if result is some(label) {
     @label(anchor) < label and (@next(anchor) == head or label < @label(@next(anchor)))
   }
 
@@ -218,29 +223,47 @@ inline fn Chain.free_label_after(self, anchor: Slot) -> Label? {
 // Relabels some slots, and returns a label that's then free after this one.
 fn Chain.make_room_after(edit self, anchor: Slot) -> Label {
   proved require @order.has(anchor) and @order.size >= 2
-  tested claim @order == old @order and @links == old @links
-  tested claim @label(anchor) < result and (@next(anchor) == head or result < @label(@next(anchor)))
+  claim @order == old @order and @links == old @links
+  claim @label(anchor) < result and (@next(anchor) == head or result < @label(@next(anchor)))
 
+  spec at = @position(anchor)
   @spread(@block_to_spread(anchor))
+  prove @order[at] == anchor and @next(anchor) == (@order.get(at + 1) else head)
+  prove @end_stride() < end_margin
+  prove @free_label_after(anchor) is not none
   @free_label_after(anchor) else panic("a block that has been spread has room")
 }
 
 // The block that has to be spread when there's no free label after a slot.
 fn Chain.block_to_spread(self, anchor: Slot) -> Block {
   proved require @order.has(anchor) and @order.size >= 2
-  tested claim @can_spread(result)
+  claim @can_spread(result)
+  claim if anchor != head {
+    @position(result.first) <= @position(anchor) < @position(result.first) + result.count
+  }
+
+  claim if anchor == head or @next(anchor) == head {
+    @position(result.first) == 1
+      and result.low == end_margin
+      and result.low + result.width == label_count - end_margin
+  }
 
   is_at_end = anchor == head or @next(anchor) == head
   if not is_at_end and @roomy_block_around(anchor) is some(block) { return block }
 
-  margin = label_count / 8
-  Block { low: margin, width: label_count - 2 * margin, first: @next(head), count: @links.size - 1 }
+  proof pigeonhole_in_range(@order, linked => Int(linked), 0, @links.size)
+  Block {
+    low: end_margin,
+    width: label_count - 2 * end_margin,
+    first: @next(head),
+    count: @links.size - 1,
+  }
 }
 
 // The lowest label of the block of this level that holds a label.
 fn block_start(label: Label, level: Int) -> Label {
   require 0 <= level <= top_level
-  tested claim result <= label < result + (1 << (3 * level)) <= label_count
+  claim result <= label < result + (1 << (3 * level)) <= label_count
 
   label >> (3 * level) << (3 * level)
 }
@@ -261,7 +284,7 @@ spec fn Chain.can_spread(self, block: Block) -> Bool {
 // counts the slots that the one below it didn't.
 fn Chain.roomy_block_around(self, slot: Slot) -> Block? {
   proved require @order.has(slot)
-  tested claim if result is some(block) {
+  claim if result is some(block) {
     @can_spread(block)
       and @position(block.first) <= @position(slot) < @position(block.first) + block.count
   }
@@ -269,6 +292,7 @@ fn Chain.roomy_block_around(self, slot: Slot) -> Block? {
   var first = slot, last = @cursor_at(slot), count = 1
   spec var start = @position(slot)
   spec total = @order.size
+  proof pigeonhole_in_range(@order, linked => Int(linked), 0, max_slots)
   for level in 1..top_level {
     invariant 0 <= start <= @position(slot) < start + count <= @order.size
     invariant first == @order[start] and last.slot == @order[start + count - 1] and @is_on(last)
@@ -306,16 +330,54 @@ fn Chain.roomy_block_around(self, slot: Slot) -> Block? {
 
 // Labels a block's slots evenly, which leaves a gap of 2 or more after each.
 fn Chain.spread(edit self, block: Block) {
+  spec start = (old self).position(block.first)
+  spec end = min(start + block.count, (old @order).size)
+
   proved require @can_spread(block)
-  tested claim @order == old @order and @links == old @links
+  claim @order == old @order and @links == old @links
+  claim every i in start..end {
+    block.low <= @label(@order[i]) <= block.low + block.width - 2
+  }
+
+  claim every i in start + 1..end { @label(@order[i - 1]) + 2 <= @label(@order[i]) }
+  claim end == @order.size or @label(@order[end]) >= block.low + block.width
 
   step = block.width / block.count
-  var cursor = @cursor_at(block.first), label = block.low
-  for _ in 0..block.count {
-    @highs[cursor.slot] = u16(label / per_high)
-    @lows[cursor.slot] = u32(label % per_high)
+  prove step >= 2 and step * block.count <= block.width
+  var slot = block.first, next = @next(slot), label = block.low
+  for done in 0..block.count {
+    invariant label == block.low + done * step
+    invariant start + done <= end
+    invariant done == block.count or (start + done < end and slot == @order[start + done])
+    invariant done == block.count or next == (@order.get(start + done + 1) else head)
+    invariant @highs.size == @links.size and @lows.size == @links.size
+    invariant every i in 0..@order.size {
+      if i < start or i >= start + done {
+        label_in(@highs, @lows, @order[i]) == (old self).label(@order[i])
+      }
+    }
+
+    invariant every i in start..start + done {
+      block.low <= label_in(@highs, @lows, @order[i]) <= label - 2
+    }
+
+    invariant every j in start..start + done {
+      every i in start..j {
+        label_in(@highs, @lows, @order[i]) + 2 <= label_in(@highs, @lows, @order[j])
+      }
+    }
+
+    invariant done == 0 or label_in(@highs, @lows, block.first) == block.low
+
+    @highs[slot] = u16(label / per_high)
+    @lows[slot] = u32(label % per_high)
+    if next == head { break }
     label += step
-    cursor = @advance(cursor)
-    if cursor.slot == head { break }
+    (slot, next) = (next, @links[slot].second)
   }
+}
+
+// A slot's label. It takes only the two lists, since they're out of order partway through a spread.
+spec fn label_in(highs: [u16], lows: [u32], slot: Slot) -> Int {
+  highs[slot] * per_high + lows[slot]
 }

@@ -204,7 +204,7 @@ pub fn OrderList.previous(self, handle: Handle<T>) -> Handle<T>? fails StaleHand
 
 // Every item's handle, from the front, as in `for handle in list.handles()`.
 pub fn OrderList.handles(self) -> Handles<T> {
-  tested claim result.remaining() == @items
+  claim result.remaining() == @items
 
   Handles { list: self, cursor: @chain.cursor_at(@chain.next(head)) }
 }
@@ -214,7 +214,7 @@ pub fn OrderList.values(self) -> Values<T> { Values { handles: @handles() } }
 
 // The cursor is at the item that comes next, or at the head once there are no more.
 pub type Handles<T> { list: read OrderList<T>, cursor: Cursor }
-  tested claim @list.chain.is_on(@cursor)
+  claim @list.chain.is_on(@cursor)
 
 pub spec fn Handles.remaining(self) -> [Handle<T>] {
   if @cursor.slot == head { [] } else { @list.items[@list.chain.position(@cursor.slot) - 1..] }
@@ -222,8 +222,8 @@ pub spec fn Handles.remaining(self) -> [Handle<T>] {
 
 pub Handles<T> is Iterator {
   fn next(edit self) -> Handle<T>? {
-    tested claim result == (old self).remaining().first()
-    tested claim if result is some(handle) { (old self).remaining() == [handle] + @remaining() }
+    claim result == (old self).remaining().first()
+    claim if result is some(handle) { (old self).remaining() == [handle] + @remaining() }
     claim never panics
 
     slot = try @next_slot()

@@ -143,7 +143,10 @@ pub fn move_after(
   require list.has(handle) and list.has(other) and handle != other
   claim succeeds and result == handle
 
+  spec at = list.position(other) - Int(list.position(handle) < list.position(other))
   list.move(handle, :after(other))
+  prove list.items[at] == other and list.items[at + 1] == handle
+  prove list.position(other) == at
   list.next(other)
 }
 
@@ -156,7 +159,10 @@ pub fn move_before(
   require list.has(handle) and list.has(other) and handle != other
   claim succeeds and result == handle
 
+  spec at = list.position(other) - Int(list.position(handle) < list.position(other))
   list.move(handle, :before(other))
+  prove list.items[at] == handle and list.items[at + 1] == other
+  prove list.position(other) == at + 1
   list.previous(other)
 }
 
