@@ -1,6 +1,6 @@
 // Keeps values in numbered slots, and tells a handle to a value from one to a value that's gone.
 // It knows nothing of their order.
-import ./chain { Slot, head, max_slots }
+import ./ring { Slot, head, max_slots }
 
 // Each slot has a generation, which goes up when a value is taken out and when the next is put in.
 // So it's even while the slot is in use, and never comes back to that of an old handle. A slot that
@@ -61,7 +61,7 @@ pub type Arena<T> {
     every i in 0..j { @vacant[i] != @vacant[j] }
   }
 
-// The chain's head counts toward the limit. Its slot never holds a value.
+// The ring's head counts toward the limit. Its slot never holds a value.
 pub fn Arena.new(slot_limit: Int) -> Arena<T> {
   require 1 <= slot_limit <= max_slots
   claim every handle: Handle<T> { not result.has(handle) }
@@ -85,7 +85,7 @@ pub fn Arena.slot_of(self, handle: Handle<T>) -> Slot fails StaleHandle {
   handle.slot()
 }
 
-// Returns the handle of the value in a slot, or none for the chain's head.
+// Returns the handle of the value in a slot, or none for the ring's head.
 pub fn Arena.handle_at(self, slot: Slot) -> Handle<T>? {
   proved require slot == head or @is_in_use(slot)
 

@@ -2,10 +2,10 @@ import random
 
 // The slots that follow the head, found by walking the links.
 fn Chain.walk(self) -> List<Slot> {
-  var slots = List<Slot>(), slot = @next(head)
+  var slots = List<Slot>(), slot = @ring.next(head)
   while slot != head {
     slots.push(slot)
-    slot = @next(slot)
+    slot = @ring.next(slot)
   }
 
   slots
@@ -13,17 +13,17 @@ fn Chain.walk(self) -> List<Slot> {
 
 fn expect_order(chain: Chain, slots: [Slot]) {
   expect chain.walk() == slots
-  var previous = head, cursor = chain.cursor_at(head)
+  var previous = head, cursor = chain.ring.cursor_at(head)
   for slot in slots {
-    cursor = chain.advance(cursor)
+    cursor = chain.ring.advance(cursor)
     expect cursor.slot == slot
-    expect chain.previous(slot) == previous
+    expect chain.ring.previous(slot) == previous
     expect chain.is_before(previous, slot) and not chain.is_before(slot, previous)
     previous = slot
   }
 
-  expect chain.advance(cursor) == chain.cursor_at(head)
-  expect chain.previous(head) == previous and chain.label(head) == 0
+  expect chain.ring.advance(cursor) == chain.ring.cursor_at(head)
+  expect chain.ring.previous(head) == previous and chain.label(head) == 0
 }
 
 test "a slot is linked right after its anchor, and can be linked again elsewhere" {
@@ -145,20 +145,24 @@ fn Chain.link_counting_work(edit self, anchor: Slot, slot: Slot) -> Int {
 }
 
 fn Chain.gap_after(self, slot: Slot) -> Int {
-  (if @next(slot) == head { label_count } else { @label(@next(slot)) }) - @label(slot)
+  (if @ring.next(slot) == head { label_count } else { @label(@ring.next(slot)) }) - @label(slot)
 }
 
 type Attack = after_oldest | before_oldest | after_newest | narrower_side | either_side | near_back
 
 fn Chain.anchor_for(self, attack: Attack, newest: Slot, edit rng: random.Rng) -> Slot {
-  previous = @previous(newest)
+  previous = @ring.previous(newest)
   match attack {
     :after_oldest => 1
-    :before_oldest => @previous(1)
+    :before_oldest => @ring.previous(1)
     :after_newest => newest
     :narrower_side => if @gap_after(previous) < @gap_after(newest) { previous } else { newest }
     :either_side => if rng.below(2) == 0 { previous } else { newest }
-    :near_back => if rng.below(20_000) == 0 { @previous(head) } else { @previous(@previous(head)) }
+    :near_back => if rng.below(20_000) == 0 {
+      @ring.previous(head)
+    } else {
+      @ring.previous(@ring.previous(head))
+    }
   }
 }
 
@@ -187,7 +191,7 @@ test "crowding one spot relabels at most 4 log2(n) + 2 slots for each insert or 
 test "a chain that grows at its ends isn't relabelled" {
   var chain = Chain.new()
   for n in 1..=10_000 {
-    anchor = if n % 2 == 0 { head } else { chain.previous(head) }
+    anchor = if n % 2 == 0 { head } else { chain.ring.previous(head) }
     expect chain.link_counting_work(anchor, Slot(n)) == 0
   }
 }
@@ -195,7 +199,7 @@ test "a chain that grows at its ends isn't relabelled" {
 test "a run of a thousand slots in one gap isn't relabelled" {
   var chain = labelled([1 << 30, 2 << 30]), goes_forward = each(true, false)
   for n in 3..1003 {
-    anchor = if goes_forward { chain.previous(2) } else { 1 }
+    anchor = if goes_forward { chain.ring.previous(2) } else { 1 }
     expect chain.link_counting_work(anchor, Slot(n)) == 0
   }
 }
@@ -207,9 +211,9 @@ test "moving slots to one end relabels less than one slot for every four moves" 
   var chain = Chain.new(), work = 0
   for n in 1..=size { chain.link_after(head, Slot(n)) }
   for _ in 0..200 * size {
-    slot = if to_front { chain.previous(head) } else { chain.next(head) }
+    slot = if to_front { chain.ring.previous(head) } else { chain.ring.next(head) }
     chain.unlink(slot)
-    work += chain.link_counting_work(if to_front { head } else { chain.previous(head) }, slot)
+    work += chain.link_counting_work(if to_front { head } else { chain.ring.previous(head) }, slot)
   }
 
   expect 0 < work < 50 * size

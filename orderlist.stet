@@ -6,7 +6,8 @@
 pub module
 
 import ./arena { Arena }
-import ./chain { Chain, Cursor, Slot, head, max_slots }
+import ./chain { Chain }
+import ./ring { Cursor, Slot, head, max_slots }
 
 pub type Handle<T> = arena.Handle<T>
 pub type StaleHandle = arena.StaleHandle
@@ -30,9 +31,9 @@ pub type OrderList<T> {
   pub readonly items: ProofOnly<List<Handle<T>>>,  // Every item's handle, from the front.
 }
   // With this, checking a handle is the only test that a comparison needs before it reads a label.
-  where arena.slot_count() == chain.slot_count()
-  claim @items.size == @size and @chain.order.size == @size + 1
-  claim every i, item in @items { @arena.has(item) and item.slot() == @chain.order[i + 1] }
+  where arena.slot_count() == chain.ring.slot_count()
+  claim @items.size == @size and @chain.ring.order.size == @size + 1
+  claim every i, item in @items { @arena.has(item) and item.slot() == @chain.ring.order[i + 1] }
   claim every handle: Handle<T> {
     if @arena.has(handle) { @items.has(handle) }
   }
@@ -87,7 +88,7 @@ pub fn OrderList.insert(edit self, take value: T, place: Place<T>) -> Handle<T>
   anchor = @slot_before(place)
   handle = @arena.add(value)
   @chain.link_after(anchor, handle.slot())
-  proof pigeonhole_in_range(@chain.order, slot => Int(slot), 0, max_slots)
+  proof pigeonhole_in_range(@chain.ring.order, slot => Int(slot), 0, max_slots)
   @size += 1
   @items = proof_only(@items[..at] + [handle] + @items[at..])
   handle
@@ -115,9 +116,10 @@ pub fn OrderList.move(edit self, handle: Handle<T>, place: Place<T>) fails Stale
   if anchor == slot { return }
 
   @chain.unlink(slot)
-  prove @chain.order[to] == anchor
-  @chain.link_after(anchor, slot)
+  prove @chain.ring.order[to] == anchor
   spec others = @items.without(from)
+  prove every i, item in others { @arena.has(item) and item.slot() == @chain.ring.order[i + 1] }
+  @chain.link_after(anchor, slot)
   @items = proof_only(others[..to] + [handle] + others[to..])
   prove every item in others { @items.has(item) }
   prove @items[to] == handle
@@ -135,9 +137,13 @@ pub fn OrderList.remove(edit self, handle: Handle<T>) -> T fails StaleHandle {
   claim never panics
 
   @chain.unlink(@slot_of(handle))
+  spec others = @items.without(at)
+  prove every i, item in others { @arena.has(item) and item.slot() == @chain.ring.order[i + 1] }
+  prove every item in others { item != handle }
   value = @arena.remove(handle)
+  prove every item in others { @arena.value_of(item) is not none }
   @size -= 1
-  @items = proof_only(@items.without(at))
+  @items = proof_only(others)
   value
 }
 
@@ -173,7 +179,7 @@ pub fn OrderList.first(self) -> Handle<T>? {
   claim result == @items.first()
   claim never panics
 
-  @arena.handle_at(@chain.next(head))
+  @arena.handle_at(@chain.ring.next(head))
 }
 
 // The item at the back, or none if the list is empty.
@@ -181,7 +187,7 @@ pub fn OrderList.last(self) -> Handle<T>? {
   claim result == @items.last()
   claim never panics
 
-  @arena.handle_at(@chain.previous(head))
+  @arena.handle_at(@chain.ring.previous(head))
 }
 
 // The item after this one, or none at the back.
@@ -190,7 +196,7 @@ pub fn OrderList.next(self, handle: Handle<T>) -> Handle<T>? fails StaleHandle {
   claim if succeeds { result == @items.get(@position(handle) + 1) }
   claim never panics
 
-  @arena.handle_at(@chain.next(@slot_of(handle)))
+  @arena.handle_at(@chain.ring.next(@slot_of(handle)))
 }
 
 // The item before this one, or none at the front.
@@ -199,14 +205,14 @@ pub fn OrderList.previous(self, handle: Handle<T>) -> Handle<T>? fails StaleHand
   claim if succeeds { result == @items.get(@position(handle) - 1) }
   claim never panics
 
-  @arena.handle_at(@chain.previous(@slot_of(handle)))
+  @arena.handle_at(@chain.ring.previous(@slot_of(handle)))
 }
 
 // Every item's handle, from the front, as in `for handle in list.handles()`.
 pub fn OrderList.handles(self) -> Handles<T> {
   claim result.remaining() == @items
 
-  Handles { list: self, cursor: @chain.cursor_at(@chain.next(head)) }
+  Handles { list: self, cursor: @chain.ring.cursor_at(@chain.ring.next(head)) }
 }
 
 // Every item's value, from the front. The values aren't copied.
@@ -214,10 +220,10 @@ pub fn OrderList.values(self) -> Values<T> { Values { handles: @handles() } }
 
 // The cursor is at the item that comes next, or at the head once there are no more.
 pub type Handles<T> { list: read OrderList<T>, cursor: Cursor }
-  claim @list.chain.is_on(@cursor)
+  claim @list.chain.ring.is_on(@cursor)
 
 pub spec fn Handles.remaining(self) -> [Handle<T>] {
-  if @cursor.slot == head { [] } else { @list.items[@list.chain.position(@cursor.slot) - 1..] }
+  if @cursor.slot == head { [] } else { @list.items[@list.chain.ring.position(@cursor.slot) - 1..] }
 }
 
 pub Handles<T> is Iterator {
@@ -234,7 +240,7 @@ pub Handles<T> is Iterator {
 fn Handles.next_slot(edit self) -> Slot? {
   slot = @cursor.slot
   if slot == head { return none }
-  @cursor = @list.chain.advance(@cursor)
+  @cursor = @list.chain.ring.advance(@cursor)
   slot
 }
 
@@ -250,7 +256,7 @@ pub Values<T> is Iterator {
 fn OrderList.slot_of(self, handle: Handle<T>) -> Slot fails StaleHandle {
   claim succeeds == @has(handle)
   claim if succeeds {
-    result == handle.slot() and @chain.position(result) == @position(handle) + 1
+    result == handle.slot() and @chain.ring.position(result) == @position(handle) + 1
   }
 
   @arena.slot_of(handle)
@@ -260,13 +266,13 @@ fn OrderList.slot_of(self, handle: Handle<T>) -> Slot fails StaleHandle {
 fn OrderList.slot_before(self, place: Place<T>) -> Slot fails StaleHandle {
   claim succeeds == @has_place(place)
   claim if succeeds {
-    0 <= @index_of(place) <= @size and @chain.position(result) == @index_of(place)
+    0 <= @index_of(place) <= @size and @chain.ring.position(result) == @index_of(place)
   }
 
   match place {
     :front => head
-    :back => @chain.previous(head)
-    :before(other) => @chain.previous(@slot_of(other))
+    :back => @chain.ring.previous(head)
+    :before(other) => @chain.ring.previous(@slot_of(other))
     :after(other) => @slot_of(other)
   }
 }
