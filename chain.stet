@@ -58,6 +58,15 @@ pub fn Chain.new() -> Chain {
   Chain { ring: Ring.new(), highs: [0], lows: [0], newest: head }
 }
 
+// Makes room for more slots.
+pub fn Chain.reserve(edit self, more: Size) {
+  claim identical(self, old self)
+
+  @ring.reserve(more)
+  @highs.reserve_exact(more)
+  @lows.reserve_exact(more)
+}
+
 pub inline fn Chain.is_before(self, a: Slot, b: Slot) -> Bool {
   proved require @ring.order.has(a) and @ring.order.has(b)
   claim result == (@ring.position(a) < @ring.position(b))
