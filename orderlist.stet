@@ -203,7 +203,7 @@ pub fn OrderList.next(self, handle: Handle<T>) -> Handle<T>? fails StaleHandle {
   claim if succeeds { result == @items.get(@position(handle) + 1) }
   claim never panics
 
-  @arena.handle_at(@chain.ring.next(@slot_of(handle)))
+  @arena.handle_at(@chain.ring.step(@slot_of(handle)))
 }
 
 // The item before this one, or none at the front.

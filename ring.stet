@@ -59,6 +59,15 @@ pub fn Ring.next(self, slot: Slot) -> Slot {
   @links[@links[slot].previous].second
 }
 
+// Like `next`, but it also starts to load the slot after that, for a caller who's likely to go on.
+pub fn Ring.step(self, slot: Slot) -> Slot {
+  proved require @order.has(slot)
+  claim result == @next(slot)
+
+  @links.prefetch(@links[slot].second)
+  @next(slot)
+}
+
 pub fn Ring.previous(self, slot: Slot) -> Slot {
   proved require @order.has(slot)
   claim result == @order[(if slot == head { @order.size } else { @position(slot) }) - 1]
