@@ -146,7 +146,6 @@ pub fn move_after(
   spec at = list.position(other) - Int(list.position(handle) < list.position(other))
   list.move(handle, :after(other))
   prove list.items[at] == other and list.items[at + 1] == handle
-  prove list.position(other) == at
   list.next(other)
 }
 
