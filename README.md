@@ -42,12 +42,25 @@ A *place* is `:front`, `:back`, `:before(handle)` or `:after(handle)`.
 - Given the handle of a removed item, `has` returns false, and every other call fails with `StaleHandle` and changes nothing.
 - A handle takes eight bytes, and can be copied, compared with `==` and used as a Map's key. **Use it only with the list that it came from,** or a later copy of that list. In any other, it may name an unrelated item.
 - A list holds up to `max_size` items, which is 2^31 - 1. Beyond that, `insert` fails with `Full`.
-- An item takes 20 bytes besides its optional value. A removed item's memory is reused, but the list never shrinks.
+- An item takes 14 bytes besides its optional value, or 18 once any item has been removed. The first `remove` adds those four bytes to every item, so that one call takes time in proportion to the list. A removed item's memory is reused, but the list never shrinks.
+- A list that grows to 2^18 items reserves room for 2^21, which isn't touched until it's needed.
 
 ## How it works
-Items carry rising 62-bit labels, so a comparison reads two numbers. A new item takes a label between its neighbours'. When there's none left, the smallest surrounding block of 4^k labels that has at most 2^k items is relabelled evenly. That comes to at most about 4 log2(n) labels for each insert or move on average, though one call can relabel much of the list. chain.stet has the argument. A handle is a slot and that slot's generation, which never repeats (arena.stet).
+Items carry rising 48-bit labels. A comparison reads the top 16 bits of each, and the rest only if those are equal. A new item takes a label between its neighbours', leaving most of the gap free if it continues a run. When there's none left, the smallest surrounding block of 8^k labels that has at most about n^(k/16) items is relabelled evenly, where n is the most items that the list has held. That comes to at most about 4 log2(n) labels for each insert or move on average, though one call can relabel the whole list. chain.stet has the argument.
 
-`stet build test/scale.stet -o tmp/scale && tmp/scale` times a list of a million items. On one machine, an insert or a move took 10 to 300 ns, depending on where the items went, and a comparison of two random items took 10 to 20 ns.
+Each item links to the one before it and the second one after it, so a walk loads two items at a time (ring.stet). A handle is a slot and that slot's generation, which never repeats (arena.stet).
+
+## Speed
+Build a benchmark with `stet build bench/drawing.stet -o tmp/drawing`, and run it. These times are from one shared machine, where they vary by a third from run to run.
+
+| Program | What it does | Time | Memory |
+|-|-|-|-|
+| bench/drawing.stet | 20 million edits to 50,000 shapes, with comparisons and walks | 2.8 s | 1.9 MB |
+| bench/build.stet | Ten builds of 2,000,000 tasks, with comparisons | 4.1 s | 73 MB |
+| test/scale.stet | An insert or a move among a million items, depending on where they go | 10 to 100 ns | |
+| test/scale.stet | A comparison of two random items among those | 8 to 15 ns | |
+
+To walk a whole list, `values()` and `handles()` are faster than calling `next`.
 
 ## What's proved
 - A walk by `first` and `next` meets every item once, and comparing two items agrees with their positions in it. `last`, `previous` and `handles` follow the same order.
@@ -59,6 +72,6 @@ Items carry rising 62-bit labels, so a comparison reads two numbers. A new item 
 The proofs are checked for lists of Text, and proved.stet has the ones that span several calls.
 
 ## What's only tested
-- The times. Tests count the labels that are rewritten under five ways of crowding one spot, and hold them to the bound above. A comparison has no loop, and test/scale.stet times it without setting a limit.
-- That a removed item's room is reused, and that `Full` comes no sooner than it should. That's tested with a small limit, since a full list would take over 40 GB.
-- `values`, and values of other types. Generated steps also run every call against a plain list.
+- The times. Tests count the labels that are rewritten under six ways of crowding one spot, and hold them to the bound above. Others count them for runs, and for moves to the ends. A comparison has no loop, and test/scale.stet times it without setting a limit.
+- That a removed item's room is reused, and that `Full` comes no sooner than it should. That's tested with a small limit, since a full list would take over 30 GB.
+- `values`, and values of other types. Generated steps also run every call against a plain list, and test/loads.stet checks the answers of both benchmarks on lists of their full size.
