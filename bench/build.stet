@@ -1,5 +1,5 @@
-// The second load in TICKET.md: a build whose tasks gain new tasks that have to run before them.
-// Its arguments are the numbers of tasks and of builds.
+// A build whose tasks gain new tasks that have to run before them. Its arguments are the numbers
+// of tasks and of builds.
 import orderlist { Handle, OrderList }
 import random
 

@@ -1,12 +1,16 @@
-// The first load in TICKET.md: a drawing whose shapes are restacked at random. Its arguments are
-// the numbers of shapes and of edits.
-import orderlist { Handle, OrderList }
+// A drawing whose shapes are restacked at random. Its arguments are the numbers of shapes and of
+// edits. It's timed once for each way of using a comparison's answer.
+import orderlist { Full, Handle, OrderList, StaleHandle }
 import random
 
 const comparisons_per_edit = 10
 const edits_per_walk = 10_000
 
 data BadArgument {}
+
+// Whether a comparison is the condition of an `if`, or is added up as a number. The two compile to
+// different code, so a change can slow one and not the other.
+pub type Usage = in_if | in_sum
 
 type Drawing { stack: OrderList<Int>, shapes: List<Handle<Int>> }
 
@@ -29,8 +33,8 @@ fn Drawing.edit_at_random(edit self, new_id: Int, edit rng: random.Rng) {
   }
 }
 
-// Returns a checksum of every answer.
-pub fn run_drawing(shape_count: Int, edit_count: Int) -> Int {
+// Returns a checksum of every answer. It's inlined so that each usage gets a loop of its own.
+pub inline fn run_drawing(shape_count: Int, edit_count: Int, usage: Usage) -> Int {
   var drawing = Drawing { stack: OrderList.new(), shapes: [] }
   for id in 0..shape_count { drawing.shapes.push(drawing.stack.insert(id, :back)) }
 
@@ -40,7 +44,10 @@ pub fn run_drawing(shape_count: Int, edit_count: Int) -> Int {
     for _ in 0..comparisons_per_edit {
       a = drawing.shapes[rng.below(shape_count)]
       b = drawing.shapes[rng.below(shape_count)]
-      below_count += Int(drawing.stack.is_before(a, b))
+      match usage {
+        :in_if => if drawing.stack.is_before(a, b) { below_count += 1 }
+        :in_sum => below_count += Int(drawing.stack.is_before(a, b))
+      }
     }
 
     if done % edits_per_walk == 0 {
@@ -58,6 +65,15 @@ fn argument(at: Size, default: Int) -> Int {
   number
 }
 
+fn print_time(title: Str, run: fn() -> Int fails StaleHandle | Full) {
+  start = Clock.monotonic()
+  checksum = run()
+  Console.print("{title}: {(Clock.monotonic() - start).ms()} ms, checksum {checksum}")
+}
+
 fn main() {
-  Console.print("{run_drawing(argument(0, 50_000), argument(1, 20_000_000))}")
+  shape_count = argument(0, 50_000)
+  edit_count = argument(1, 20_000_000)
+  print_time("In an if", () => run_drawing(shape_count, edit_count, :in_if))
+  print_time("In a sum", () => run_drawing(shape_count, edit_count, :in_sum))
 }

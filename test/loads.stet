@@ -2,13 +2,17 @@
 // first version, which had a plain doubly linked list and compared whole labels.
 import random
 import ../bench/build { run_build }
-import ../bench/drawing { run_drawing }
+import ../bench/drawing { Usage, run_drawing }
 
 data WrongChecksum { load: Text, checksum: Int }
 
 fn main() {
-  drawn = run_drawing(50_000, 4_000_000)
-  if drawn != -4_652_460_611_966_571_752 { fail WrongChecksum { load: "drawing", checksum: drawn } }
+  for usage in Usage.all {
+    drawn = run_drawing(50_000, 4_000_000, usage)
+    if drawn != -4_652_460_611_966_571_752 {
+      fail WrongChecksum { load: "drawing {usage}", checksum: drawn }
+    }
+  }
 
   var rng = random.new(1)
   built = run_build(2_000_000, edit rng)
