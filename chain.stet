@@ -71,7 +71,24 @@ pub inline fn Chain.is_before(self, a: Slot, b: Slot) -> Bool {
   proved require @ring.order.has(a) and @ring.order.has(b)
   claim result == (@ring.position(a) < @ring.position(b))
 
-  if @highs[a] != @highs[b] { @highs[a] < @highs[b] } else { @lows[a] < @lows[b] }
+  // This loop runs at most once, since no two slots share a label. With an `if` here, the compiler
+  // copies the last line into both arms, and can then no longer turn a caller's small `if` into
+  // arithmetic. That costs bench/drawing.stet a wrong guess on every other comparison.
+  var left = u32(@highs[a]), right = u32(@highs[b])
+  while left == right and a != b {
+    invariant if left == right {
+      @highs[a] == @highs[b]
+    } else {
+      (left < right) == (@label(a) < @label(b))
+    }
+
+    decreases Int(left == right)
+
+    left = @lows[a]
+    right = @lows[b]
+  }
+
+  left < right
 }
 
 // Puts a slot that isn't in the chain right after one that is. A slot that has never been in the
