@@ -14,6 +14,7 @@
 // pays for c / (1 - c/8) labels on that level. That's at most 4 log2(c), which adds up to 4 log2(n)
 // over all the levels. Spreading the whole chain costs each new slot a few labels more, since it
 // leaves every block at most two thirds full, and room at both ends.
+import cost
 import ./ring { Ring, Slot, head, max_slots }
 
 // The level of the one block that holds every label.
@@ -70,6 +71,7 @@ pub fn Chain.reserve(edit self, more: Size) {
 pub inline fn Chain.is_before(self, a: Slot, b: Slot) -> Bool {
   proved require @ring.order.has(a) and @ring.order.has(b)
   claim result == (@ring.position(a) < @ring.position(b))
+  claim cost.steps() <= 2
 
   // This loop runs at most once, since no two slots share a label. With an `if` here, the compiler
   // copies the last line into both arms, and can then no longer turn a caller's small `if` into
@@ -82,8 +84,10 @@ pub inline fn Chain.is_before(self, a: Slot, b: Slot) -> Bool {
       (left < right) == (@label(a) < @label(b))
     }
 
+    invariant cost.steps() <= Int(left != right)
     decreases Int(left == right)
 
+    prove @label(a) != @label(b)
     left = @lows[a]
     right = @lows[b]
   }

@@ -5,6 +5,7 @@
 
 pub module
 
+import cost
 import ./arena { Arena }
 import ./chain { Chain }
 import ./ring { Cursor, Slot, head, max_slots }
@@ -56,6 +57,7 @@ pub fn OrderList.is_empty(self) -> Bool { @size == 0 }
 // Whether a handle's item is still in the list.
 pub fn OrderList.has(self, handle: Handle<T>) -> Bool {
   claim result == @items.has(handle)
+  claim cost.steps() <= 1
   claim never panics
 
   @arena.has(handle)
@@ -158,6 +160,7 @@ pub fn OrderList.remove(edit self, handle: Handle<T>) -> T fails StaleHandle {
 pub fn OrderList.is_before(self, a: Handle<T>, b: Handle<T>) -> Bool fails StaleHandle {
   claim succeeds == (@has(a) and @has(b))
   claim if succeeds { result == (@position(a) < @position(b)) }
+  claim cost.steps() <= 2
   claim never allocates
   claim never panics
 
@@ -175,6 +178,7 @@ pub fn OrderList.compare(self, a: Handle<T>, b: Handle<T>) -> Order fails StaleH
     }
   }
 
+  claim cost.steps() <= 2
   claim never allocates
   claim never panics
 
@@ -184,6 +188,7 @@ pub fn OrderList.compare(self, a: Handle<T>, b: Handle<T>) -> Order fails StaleH
 // The item at the front, or none if the list is empty.
 pub fn OrderList.first(self) -> Handle<T>? {
   claim result == @items.first()
+  claim cost.steps() <= 1
   claim never panics
 
   @arena.handle_at(@chain.ring.next(head))
@@ -192,6 +197,7 @@ pub fn OrderList.first(self) -> Handle<T>? {
 // The item at the back, or none if the list is empty.
 pub fn OrderList.last(self) -> Handle<T>? {
   claim result == @items.last()
+  claim cost.steps() <= 1
   claim never panics
 
   @arena.handle_at(@chain.ring.previous(head))
@@ -201,6 +207,7 @@ pub fn OrderList.last(self) -> Handle<T>? {
 pub fn OrderList.next(self, handle: Handle<T>) -> Handle<T>? fails StaleHandle {
   claim succeeds == @has(handle)
   claim if succeeds { result == @items.get(@position(handle) + 1) }
+  claim cost.steps() <= 1
   claim never panics
 
   @arena.handle_at(@chain.ring.step(@slot_of(handle)))
@@ -210,6 +217,7 @@ pub fn OrderList.next(self, handle: Handle<T>) -> Handle<T>? fails StaleHandle {
 pub fn OrderList.previous(self, handle: Handle<T>) -> Handle<T>? fails StaleHandle {
   claim succeeds == @has(handle)
   claim if succeeds { result == @items.get(@position(handle) - 1) }
+  claim cost.steps() <= 1
   claim never panics
 
   @arena.handle_at(@chain.ring.previous(@slot_of(handle)))
@@ -218,6 +226,8 @@ pub fn OrderList.previous(self, handle: Handle<T>) -> Handle<T>? fails StaleHand
 // Every item's handle, from the front, as in `for handle in list.handles()`.
 pub fn OrderList.handles(self) -> Handles<T> {
   claim result.remaining() == @items
+  claim cost.steps() <= 1
+  claim never panics
 
   Handles { list: self, cursor: @chain.ring.cursor_at(@chain.ring.next(head)) }
 }
@@ -237,6 +247,7 @@ pub Handles<T> is Iterator {
   fn next(edit self) -> Handle<T>? {
     claim result == (old self).remaining().first()
     claim if result is some(handle) { (old self).remaining() == [handle] + @remaining() }
+    claim cost.steps() <= 1
     claim never panics
 
     slot = try @next_slot()

@@ -1,6 +1,7 @@
 // Rules about several calls, written as functions that make those calls as a user would. This file
 // is only here for its proofs, and the package's users can't import it.
-import ./orderlist { Handle, OrderList, Place }
+import cost
+import ./orderlist { Handle, Order, OrderList, Place }
 
 // A walk from the front meets every item, and comparing two agrees with where it met them.
 pub fn walk(list: OrderList<Text>) -> List<Handle<Text>> {
@@ -29,6 +30,14 @@ pub fn compare_by_position(list: OrderList<Text>, i: Size, j: Size) -> Bool {
 
   met = walk(list)
   list.is_before(met[i], met[j])
+}
+
+pub fn order_by_position(list: OrderList<Text>, i: Size, j: Size) -> Order {
+  require i < list.size and j < list.size
+  claim succeeds and result == if i < j { :earlier } else if i == j { :same } else { :later }
+
+  met = walk(list)
+  list.compare(met[i], met[j])
 }
 
 pub type Change =
@@ -170,6 +179,13 @@ pub fn read_value(list: OrderList<Text>, handle: Handle<Text>) -> Text {
   claim succeeds == list.has(handle)
   claim if succeeds { some(result) == list.value_of(handle) }
   claim never panics
+
+  list.get(handle)
+}
+
+// Unlike `read_value`, this doesn't copy the text, so its steps are those of `get` alone.
+pub fn find_value(list: OrderList<Text>, handle: Handle<Text>) -> read Text {
+  claim cost.steps() <= 1
 
   list.get(handle)
 }
