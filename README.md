@@ -63,11 +63,11 @@ Build a benchmark with `stet build bench/drawing.stet -o tmp/drawing`, and run i
 To walk a whole list, `values()` and `handles()` are faster than calling `next`.
 
 ## What's proved
-- A walk by `first` and `next` meets every item once, and comparing two items agrees with their positions in it. `last`, `previous` and `handles` follow the same order.
+- A walk by `first` and `next` meets every item once, and comparing two items agrees with their positions in it. `last`, `previous` and `handles` follow the same order, `values` gives each item's value in that order, and `size` and `is_empty` count the same items.
 - An item goes exactly where it's inserted or moved, and all the others keep their order.
 - A handle finds its value through any inserts, moves, relabellings and changes to other items.
 - Once an item is removed, its handle never names an item again. A call fails with `StaleHandle` exactly when it's given a handle that names none, and a call that fails changes nothing.
-- A comparison takes at most two steps, however long the list is. `has`, `get`, `first`, `last`, `next`, `previous` and each item of `handles` take at most one. A step is Stet's measure of work, roughly one pass of a loop.
+- A comparison takes at most two steps, however long the list is. `has`, `get`, `first`, `last`, `next`, `previous` and each item of `handles` or `values` take at most one. A step is Stet's measure of work, roughly one pass of a loop.
 - `insert` and `move` always finish. They, `remove`, `get`, the comparisons and the steps of a walk never panic, short of running out of memory.
 
 The proofs are checked for lists of Text, and proved.stet has the ones that span several calls.
@@ -75,4 +75,4 @@ The proofs are checked for lists of Text, and proved.stet has the ones that span
 ## What's only tested
 - The times. Tests count the labels that are rewritten under six ways of crowding one spot, and hold them to the bound above. Others count them for runs, and for moves to the ends.
 - That a removed item's room is reused, and that `Full` comes no sooner than it should. That's tested with a small limit, since a full list would take over 30 GB.
-- `values`, and values of other types. Generated steps also run every call against a plain list, and test/loads.stet checks the answers of both benchmarks on lists of their full size.
+- Values of other types. Generated steps also run every call against a plain list, and test/loads.stet checks the answers of both benchmarks on lists of their full size.

@@ -52,7 +52,11 @@ pub fn OrderList.new() -> OrderList<T> {
   OrderList { arena: Arena.new(max_slots), chain: Chain.new(), size: 0, items: proof_only([]) }
 }
 
-pub fn OrderList.is_empty(self) -> Bool { @size == 0 }
+pub fn OrderList.is_empty(self) -> Bool {
+  claim result == @items.is_empty()
+
+  @size == 0
+}
 
 // Whether a handle's item is still in the list.
 pub fn OrderList.has(self, handle: Handle<T>) -> Bool {
@@ -233,7 +237,13 @@ pub fn OrderList.handles(self) -> Handles<T> {
 }
 
 // Every item's value, from the front. The values aren't copied.
-pub fn OrderList.values(self) -> Values<T> { Values { handles: @handles() } }
+pub fn OrderList.values(self) -> Values<T> {
+  claim result.walks(self) and result.handles_left() == @items
+  claim cost.steps() <= 1
+  claim never panics
+
+  Values { handles: @handles() }
+}
 
 // The cursor is at the item that comes next, or at the head once there are no more.
 pub type Handles<T> { list: read OrderList<T>, cursor: Cursor }
@@ -247,6 +257,7 @@ pub Handles<T> is Iterator {
   fn next(edit self) -> Handle<T>? {
     claim result == (old self).remaining().first()
     claim if result is some(handle) { (old self).remaining() == [handle] + @remaining() }
+    claim if result is none { @remaining().is_empty() }
     claim cost.steps() <= 1
     claim never panics
 
@@ -264,8 +275,22 @@ fn Handles.next_slot(edit self) -> Slot? {
 
 pub type Values<T> { handles: Handles<T> }
 
+pub spec fn Values.walks(self, list: OrderList<T>) -> Bool { identical(@handles.list, list) }
+
+// The handles of the values that are still to come.
+pub spec fn Values.handles_left(self) -> [Handle<T>] { @handles.remaining() }
+
 pub Values<T> is Iterator {
   fn next(edit self) -> read T? {
+    spec list = old @handles.list
+    spec left = (old self).handles_left()
+
+    claim (result is none) == left.is_empty()
+    claim if result is some(value) { identical(some(value), list.value_of(left[0])) }
+    claim @walks(list) and @handles_left() == left[min(1, left.size)..]
+    claim cost.steps() <= 1
+    claim never panics
+
     slot = try @handles.next_slot()
     @handles.list.arena.value_at(slot)
   }

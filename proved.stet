@@ -24,6 +24,32 @@ pub fn walk(list: OrderList<Text>) -> List<Handle<Text>> {
   met
 }
 
+// A loop over `handles` meets the same items in the same order.
+pub fn walk_handles(list: OrderList<Text>) -> List<Handle<Text>> {
+  claim result == list.items
+
+  var met = List<Handle<Text>>()
+  for handle in list.handles() { met.push(handle) }
+  met
+}
+
+// A loop over `values` meets each of those items' values, and nothing else.
+pub fn walk_values(list: OrderList<Text>) -> List<Text> {
+  claim result.size == list.size
+  claim every i, value in result { list.value_of(list.items[i]) == some(value) }
+
+  var met = List<Text>()
+  for value in list.values() {
+    invariant met.size <= list.size
+    invariant _rest.walks(list) and _rest.handles_left() == list.items[met.size..]
+    invariant every i, earlier in met { list.value_of(list.items[i]) == some(earlier) }
+
+    met.push(value)
+  }
+
+  met
+}
+
 pub fn compare_by_position(list: OrderList<Text>, i: Size, j: Size) -> Bool {
   require i < list.size and j < list.size
   claim succeeds and result == (i < j)

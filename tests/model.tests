@@ -79,7 +79,7 @@ fn Trial.run(edit self, step: Step) {
 }
 
 fn Trial.expect_same_walk(self) {
-  expect @list.size == @model.size
+  expect @list.size == @model.size and @list.is_empty() == @model.is_empty()
   var at = @list.first(), previous: Handle<Int>? = none
   for number in @model {
     handle = @handles[number]
