@@ -15,11 +15,13 @@
 // over all the levels. Spreading the whole chain costs each new slot a few labels more, since it
 // leaves every block at most two thirds full, and room at both ends.
 import cost
+import ./labels { Label, Labels, label_count }
 import ./ring { Ring, Slot, head, max_slots }
 
 // The level of the one block that holds every label.
 const top_level = 16
-const label_count = 1 << (3 * top_level)
+
+claim label_count == 1 << (3 * top_level)
 
 // When the whole chain is spread, this many labels are left free at each end.
 const end_margin = label_count / 8
@@ -28,24 +30,16 @@ const end_margin = label_count / 8
 // so a slot that continues a run takes only 1/128 of it.
 const run_share = 128
 
-// A label is kept in two parts, and this is what 1 in the high part is worth.
-const per_high = 1 << 32
-
-type Label = Int where 0 <= it < label_count
-
-// A comparison nearly always needs only the high parts of its labels. They take two bytes each, in
-// a list of their own, so that a long chain's stay in the cache.
 pub type Chain {
   pub readonly ring: Ring,
-  highs: List<u16>,
-  lows: List<u32>,
+  pub readonly labels: Labels,
   newest: Slot,  // The slot that was linked last.
-} where highs.size == ring.slot_count() and lows.size == ring.slot_count()
+} where labels.slot_count() == ring.slot_count()
   // The labels rise along the ring, from the head's.
-  claim label_in(@highs, @lows, head) == 0
+  claim @labels.label_of(head) == 0
   claim every j in 0..@ring.order.size {
     every i in 0..j {
-      label_in(@highs, @lows, @ring.order[i]) < label_in(@highs, @lows, @ring.order[j])
+      @labels.label_of(@ring.order[i]) < @labels.label_of(@ring.order[j])
     }
   }
 
@@ -56,7 +50,7 @@ type Block { low: Int, width: Int, first: Slot, count: Int }
 pub fn Chain.new() -> Chain {
   claim result.ring.order == [head]
 
-  Chain { ring: Ring.new(), highs: [0], lows: [0], newest: head }
+  Chain { ring: Ring.new(), labels: Labels.new(), newest: head }
 }
 
 // Makes room for more slots.
@@ -64,8 +58,7 @@ pub fn Chain.reserve(edit self, more: Size) {
   claim identical(self, old self)
 
   @ring.reserve(more)
-  @highs.reserve_exact(more)
-  @lows.reserve_exact(more)
+  @labels.reserve(more)
 }
 
 pub inline fn Chain.is_before(self, a: Slot, b: Slot) -> Bool {
@@ -73,26 +66,7 @@ pub inline fn Chain.is_before(self, a: Slot, b: Slot) -> Bool {
   claim result == (@ring.position(a) < @ring.position(b))
   claim cost.steps() <= 2
 
-  // This loop runs at most once, since no two slots share a label. With an `if` here, the compiler
-  // copies the last line into both arms, and can then no longer turn a caller's small `if` into
-  // arithmetic. That costs bench/drawing.stet a wrong guess on every other comparison.
-  var left = u32(@highs[a]), right = u32(@highs[b])
-  while left == right and a != b {
-    invariant if left == right {
-      @highs[a] == @highs[b]
-    } else {
-      (left < right) == (@label(a) < @label(b))
-    }
-
-    invariant cost.steps() <= Int(left != right)
-    decreases Int(left == right)
-
-    prove @label(a) != @label(b)
-    left = @lows[a]
-    right = @lows[b]
-  }
-
-  left < right
+  @labels.is_lower(a, b)
 }
 
 // Puts a slot that isn't in the chain right after one that is. A slot that has never been in the
@@ -108,21 +82,14 @@ pub inline fn Chain.link_after(edit self, anchor: Slot, slot: Slot) {
 
   label = @free_label_after(anchor) else @make_room_after(anchor)
   spec before = self
-  if slot == @highs.size {
-    @highs.push(u16(label / per_high))
-    @lows.push(u32(label % per_high))
-  } else {
-    set_label(edit @highs, edit @lows, slot, label)
-  }
+  if slot == @labels.slot_count() { @labels.push(label) } else { @labels.set(slot, label) }
 
   // These steps keep the proof short enough for each program that imports it to find again.
-  prove label_in(@highs, @lows, slot) == label
-  prove every other in @ring.order {
-    label_in(@highs, @lows, other) == label_in(before.highs, before.lows, other)
-  }
+  prove @labels.label_of(slot) == label
+  prove every other in @ring.order { @labels.label_of(other) == before.labels.label_of(other) }
 
-  prove every i in 0..at { label_in(@highs, @lows, @ring.order[i]) < label }
-  prove every i in at..@ring.order.size { label < label_in(@highs, @lows, @ring.order[i]) }
+  prove every i in 0..at { @labels.label_of(@ring.order[i]) < label }
+  prove every i in at..@ring.order.size { label < @labels.label_of(@ring.order[i]) }
   @ring.link_after(anchor, slot)
   @newest = slot
 }
@@ -137,7 +104,7 @@ pub inline fn Chain.unlink(edit self, slot: Slot) {
   @ring.unlink(slot)
 }
 
-fn Chain.label(self, slot: Slot) -> Label { Int(@highs[slot]) * per_high + @lows[slot] }
+fn Chain.label(self, slot: Slot) -> Label { @labels.get(slot) }
 
 // The base 2 logarithm of the number of slots, rounded up.
 fn Chain.log_size(self) -> Int { (@ring.slot_count() - 1).bit_width() }
@@ -317,48 +284,30 @@ fn Chain.spread(edit self, block: Block) {
     invariant done == block.count
       or (start + done < end and cursor.slot == @ring.order[start + done])
     invariant @ring.is_on(cursor)
-    invariant @highs.size == @ring.slot_count() and @lows.size == @ring.slot_count()
+    invariant @labels.slot_count() == @ring.slot_count()
     invariant every i in 0..@ring.order.size {
       if i < start or i >= start + done {
-        label_in(@highs, @lows, @ring.order[i]) == label_in(old @highs, old @lows, @ring.order[i])
+        @labels.label_of(@ring.order[i]) == (old @labels).label_of(@ring.order[i])
       }
     }
 
     invariant every i in start..start + done {
-      block.low <= label_in(@highs, @lows, @ring.order[i]) <= label - 2
+      block.low <= @labels.label_of(@ring.order[i]) <= label - 2
     }
 
     invariant every j in start..start + done {
       every i in start..j {
-        label_in(@highs, @lows, @ring.order[i]) + 2 <= label_in(@highs, @lows, @ring.order[j])
+        @labels.label_of(@ring.order[i]) + 2 <= @labels.label_of(@ring.order[j])
       }
     }
 
-    invariant done == 0 or label_in(@highs, @lows, block.first) == block.low
+    invariant done == 0 or @labels.label_of(block.first) == block.low
 
     prove @ring.position(cursor.slot) == start + done
     prove every i, other in @ring.order { (other == cursor.slot) == (i == start + done) }
-    set_label(edit @highs, edit @lows, cursor.slot, label)
+    @labels.set(cursor.slot, label)
     if cursor.next == head { break }
     label += step
     cursor = @ring.advance(cursor)
   }
-}
-
-// These two take only the lists, since the labels are out of order partway through a change.
-inline fn set_label(edit highs: [u16], edit lows: [u32], slot: Slot, label: Label) {
-  proved require slot < highs.size and lows.size == highs.size
-  claim label_in(highs, lows, slot) == label
-  claim every other: Slot {
-    other == slot
-      or other >= highs.size
-      or label_in(highs, lows, other) == label_in(old highs, old lows, other)
-  }
-
-  highs[slot] = u16(label / per_high)
-  lows[slot] = u32(label % per_high)
-}
-
-spec fn label_in(highs: [u16], lows: [u32], slot: Slot) -> Int {
-  highs[slot] * per_high + lows[slot]
 }

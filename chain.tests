@@ -1,4 +1,5 @@
 import random
+import ./labels { per_high }
 
 // The slots that follow the head, found by walking the links.
 fn Chain.walk(self) -> List<Slot> {
@@ -55,11 +56,7 @@ test "a chain can be emptied in any order, and filled again" {
 fn labelled(labels: [Label]) -> Chain {
   var chain = Chain.new()
   for at in 0..labels.size { chain.link_after(Slot(at), Slot(at + 1)) }
-  for at, label in labels {
-    chain.highs[at + 1] = u16(label / per_high)
-    chain.lows[at + 1] = u32(label % per_high)
-  }
-
+  for at, label in labels { chain.labels.set(Slot(at + 1), label) }
   chain.newest = Slot(labels.size + 1)  // No run is under way.
   chain
 }
@@ -137,11 +134,11 @@ test "labels keep rising wherever slots are linked and unlinked" (steps: List<(u
   }
 }
 
-// Links a slot, and returns the size of the block that had to be counted and spread for it.
+// Links a slot, and returns how many labels that wrote, besides the slot's own.
 fn Chain.link_counting_work(edit self, anchor: Slot, slot: Slot) -> Int {
-  work = if @free_label_after(anchor) is none { @block_to_spread(anchor).count } else { 0 }
+  before = @labels.write_count
   @link_after(anchor, slot)
-  work
+  Int(@labels.write_count - before) - 1
 }
 
 fn Chain.gap_after(self, slot: Slot) -> Int {
