@@ -68,6 +68,7 @@ To walk a whole list, `values()` and `handles()` are faster than calling `next`.
 - A handle finds its value through any inserts, moves, relabellings and changes to other items.
 - Once an item is removed, its handle never names an item again. A call fails with `StaleHandle` exactly when it's given a handle that names none, and a call that fails changes nothing.
 - A comparison takes at most two steps, however long the list is. `has`, `get`, `first`, `last`, `next`, `previous` and each item of `handles` or `values` take at most one. A step is Stet's measure of work, roughly one pass of a loop.
+- An insert or a move takes at most two steps for each label that it writes, and 24 more, so nothing but relabelling can make it slow. That leaves out the copying of a list that has outgrown its memory.
 - `insert` and `move` always finish. They, `remove`, `get`, the comparisons and the steps of a walk never panic, short of running out of memory.
 
 The proofs are checked for lists of Text, and proved.stet has the ones that span several calls.

@@ -72,7 +72,7 @@ pub inline fn Labels.set(edit self, slot: Slot, label: Label) {
     other == slot or other >= @slot_count() or @label_of(other) == (old self).label_of(other)
   }
 
-  claim @write_count == old @write_count +% 1
+  claim @writes_since(old self) == 1
 
   @highs[slot] = u16(label / per_high)
   @lows[slot] = u32(label % per_high)
@@ -81,7 +81,7 @@ pub inline fn Labels.set(edit self, slot: Slot, label: Label) {
 
 // Labels the lowest slot that has no label yet.
 pub inline fn Labels.push(edit self, label: Label) {
-  claim @write_count == old @write_count +% 1
+  claim @writes_since(old self) == 1
 
   @highs.push(u16(label / per_high))
   @lows.push(u32(label % per_high))
@@ -89,3 +89,7 @@ pub inline fn Labels.push(edit self, label: Label) {
 }
 
 pub spec fn Labels.label_of(self, slot: Slot) -> Int { @highs[slot] * per_high + @lows[slot] }
+
+pub spec fn Labels.writes_since(self, before: Labels) -> Int {
+  Int(@write_count -% before.write_count)
+}

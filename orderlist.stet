@@ -94,16 +94,18 @@ pub fn OrderList.insert(edit self, take value: T, place: Place<T>) -> Handle<T>
 
   claim if succeeds { identical(@value_of(result), some(old value)) }
   claim if succeeds { @keeps_all_but(result, old self) }
+  claim @became_large_since(old self) or cost.steps() <= 2 * @labels_written_since(old self) + 24
   claim terminates
   claim never panics
 
   anchor = @slot_before(place)
+  old_slot_count = @arena.slot_count()
   handle = @arena.add(value)
   @chain.link_after(anchor, handle.slot())
   proof pigeonhole_in_range(@chain.ring.order, slot => Int(slot), 0, max_slots)
   @size += 1
   @items = proof_only(@items[..at] + [handle] + @items[at..])
-  if handle.slot() == large_slot_count - 1 { @reserve(8 * large_slot_count) }
+  if old_slot_count < large_slot_count <= @arena.slot_count() { @reserve(8 * large_slot_count) }
   handle
 }
 
@@ -121,6 +123,7 @@ pub fn OrderList.move(edit self, handle: Handle<T>, place: Place<T>) fails Stale
   }
 
   claim identical(@arena, old @arena)
+  claim cost.steps() <= 2 * @labels_written_since(old self) + 24
   claim terminates
   claim never panics
 
@@ -352,6 +355,15 @@ pub spec fn OrderList.index_of(self, place: Place<T>) -> Int {
 }
 
 pub spec fn OrderList.value_of(self, handle: Handle<T>) -> T? { @arena.value_of(handle) }
+
+pub spec fn OrderList.labels_written_since(self, before: OrderList<T>) -> Int {
+  @chain.labels.writes_since(before.chain.labels)
+}
+
+// This happens only once, since a list never gives up a slot. It's then copied into more room.
+pub spec fn OrderList.became_large_since(self, before: OrderList<T>) -> Bool {
+  before.arena.slot_count() < large_slot_count <= @arena.slot_count()
+}
 
 pub spec fn OrderList.is_full(self) -> Bool { @arena.is_full() }
 
