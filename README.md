@@ -74,6 +74,6 @@ To walk a whole list, `values()` and `handles()` are faster than calling `next`.
 The proofs are checked for lists of Text, and proved.stet has the ones that span several calls.
 
 ## What's only tested
-- The times. Tests count the labels that are rewritten under six ways of crowding one spot, and hold them to the bound above. Others count them for runs, and for moves to the ends.
+- How many labels are written on average. The list counts each one as it writes it, and tests hold that count to the bound above under nine ways of crowding one spot or one end. They do so on lists of up to 2^22 items, and on one that has shrunk from that size, where n is its size now. Others count them for runs.
 - That a removed item's room is reused, and that `Full` comes no sooner than it should. That's tested with a small limit, since a full list would take over 30 GB.
 - Values of other types. Generated steps also run every call against a plain list, and test/loads.stet checks the answers of both benchmarks on lists of their full size.

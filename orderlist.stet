@@ -33,7 +33,7 @@ pub type Order = earlier | same | later
 // position.
 pub type OrderList<T> {
   arena: Arena<T>,
-  chain: Chain,
+  internal readonly chain: Chain,  // relabelling.stet reads its labels.
   pub readonly size: Size,
   pub readonly items: ProofOnly<List<Handle<T>>>,  // Every item's handle, from the front.
 }
