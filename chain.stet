@@ -23,6 +23,8 @@ const top_level = 16
 
 claim label_count == 1 << (3 * top_level)
 
+const max_log_size = (max_slots - 1).bit_width()
+
 // When the whole chain is spread, this many labels are left free at each end.
 const end_margin = label_count / 8
 
@@ -200,6 +202,26 @@ fn block_start(label: Label, level: Int) -> Label {
   label >> (3 * level) << (3 * level)
 }
 
+// The most slots that a block of this level can hold without being crowded.
+fn block_limit(log_size: Int, level: Int) -> Int {
+  require 0 <= log_size <= max_log_size and 0 <= level <= top_level
+  claim never panics
+
+  1 << (log_size * level / top_level)
+}
+
+// The argument at the top rests on this, which has to hold for sizes that no test can reach too.
+// The limits grow from one slot to all of them, and never more than fourfold from a level to the
+// next.
+claim every log_size in 0..=max_log_size {
+  block_limit(log_size, 0) == 1
+    and block_limit(log_size, top_level) == 1 << log_size
+    and every level in 0..top_level {
+      limit = block_limit(log_size, level)
+      limit <= block_limit(log_size, level + 1) <= 4 * limit
+    }
+}
+
 // How many slots a block really has.
 spec fn Chain.size_of(self, block: Block) -> Int {
   min(block.count, @ring.order.size - @ring.position(block.first))
@@ -271,7 +293,7 @@ fn Chain.roomy_block_around(self, slot: Slot) -> Block? {
     }
 
     prove @ring.position(first) == start
-    if count <= 1 << (@log_size() * level / top_level) { return Block { low, width, first, count } }
+    if count <= block_limit(@log_size(), level) { return Block { low, width, first, count } }
   }
 
   none
