@@ -67,6 +67,7 @@ To walk a whole list, `values()` and `handles()` are faster than calling `next`.
 - An item goes exactly where it's inserted or moved, and all the others keep their order.
 - A handle finds its value through any inserts, moves, relabellings and changes to other items.
 - Once an item is removed, its handle never names an item again. A call fails with `StaleHandle` exactly when it's given a handle that names none, and a call that fails changes nothing.
+- `insert` fails with `Full` exactly when there's no room. A new list has room for `max_size` items, an insert takes one item's room, and a removal gives it back, unless 2^31 - 1 items have had that room in turn. A removed item's slot is reused before a new one is made.
 - A comparison takes at most two steps, however long the list is. `has`, `get`, `first`, `last`, `next`, `previous` and each item of `handles` or `values` take at most one. A step is Stet's measure of work, roughly one pass of a loop.
 - An insert or a move takes at most two steps for each label that it writes, and 24 more, so nothing but relabelling can make it slow. That leaves out the copying of a list that has outgrown its memory.
 - `insert` and `move` always finish. They, `remove`, `get`, the comparisons and the steps of a walk never panic, short of running out of memory.
@@ -75,5 +76,4 @@ The proofs are checked for lists of Text, and proved.stet has the ones that span
 
 ## What's only tested
 - How many labels are written on average. The list counts each one as it writes it, and tests hold that count to the bound above under nine ways of crowding one spot or one end. They do so on lists of up to 2^22 items, and on one that has shrunk from that size, where n is its size now. Others count them for runs.
-- That a removed item's room is reused, and that `Full` comes no sooner than it should. That's tested with a small limit, since a full list would take over 30 GB.
 - Values of other types. Generated steps also run every call against a plain list, and test/loads.stet checks the answers of both benchmarks on lists of their full size.

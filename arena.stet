@@ -65,6 +65,7 @@ pub type Arena<T> {
 pub fn Arena.new(slot_limit: Int) -> Arena<T> {
   require 1 <= slot_limit <= max_slots
   claim every handle: Handle<T> { not result.has(handle) }
+  claim result.room() == slot_limit - 1
 
   Arena { slot_limit, generations: [], values: [none], vacant: [] }
 }
@@ -114,6 +115,10 @@ pub fn Arena.add(edit self, take value: T) -> Handle<T> fails Full {
 
   claim if succeeds { identical(@value_of(result), some(old value)) }
   claim if succeeds { @keeps_all_but(result, old self) }
+  claim if succeeds { @room() == (old self).room() - 1 }
+
+  // A new slot is made only if there's no vacant one.
+  claim @slot_count() == (old self).slot_count() + Int(succeeds and (old @vacant).is_empty())
 
   slot = @vacant.pop() else return @add_in_new_slot(value)
   @values[slot] = some(value)
@@ -123,9 +128,13 @@ pub fn Arena.add(edit self, take value: T) -> Handle<T> fails Full {
 
 pub fn Arena.remove(edit self, handle: Handle<T>) -> T fails StaleHandle {
   claim succeeds == (old self).has(handle)
+  claim @slot_count() == (old self).slot_count()
   claim if fails { identical(self, old self) }
   claim if succeeds { identical(some(result), (old self).value_of(handle)) }
   claim if succeeds { @has_expired(handle) and @keeps_all_but(handle, old self) }
+  claim if succeeds {
+    @room() == (old self).room() + Int(not handle.is_last_in_slot())
+  }
 
   slot = @slot_of(handle)
   if @generations.is_empty() { @generations.grow_to(@values.size, 0) }
@@ -142,7 +151,13 @@ fn Arena.add_in_new_slot(edit self, take value: T) -> Handle<T> fails Full {
   handle_of(slot, 0)
 }
 
-pub spec fn Arena.is_full(self) -> Bool { @vacant.is_empty() and @values.size == @slot_limit }
+// How many more values can be added.
+pub spec fn Arena.room(self) -> Int { @vacant.size + @slot_limit - @values.size }
+
+pub spec fn Arena.is_full(self) -> Bool { @room() == 0 }
+
+// Whether a handle is the last of the 2^31 - 1 that its slot can give out.
+internal spec fn Handle.is_last_in_slot(self) -> Bool { @generation() / 2 + 1 == (1 << 31) - 1 }
 
 pub spec fn Arena.is_in_use(self, slot: Slot) -> Bool {
   head < slot < @values.size and (@generations.get(slot) else 0) % 2 == 0

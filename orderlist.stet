@@ -46,7 +46,7 @@ pub type OrderList<T> {
   }
 
 pub fn OrderList.new() -> OrderList<T> {
-  claim result.items.is_empty()
+  claim result.items.is_empty() and result.room() == max_size == (1 << 31) - 1
   claim never panics
 
   OrderList { arena: Arena.new(max_slots), chain: Chain.new(), size: 0, items: proof_only([]) }
@@ -93,7 +93,10 @@ pub fn OrderList.insert(edit self, take value: T, place: Place<T>) -> Handle<T>
   }
 
   claim if succeeds { identical(@value_of(result), some(old value)) }
-  claim if succeeds { @keeps_all_but(result, old self) }
+  claim if succeeds {
+    @keeps_all_but(result, old self) and @room() == (old self).room() - 1
+  }
+
   claim @became_large_since(old self) or cost.steps() <= 2 * @labels_written_since(old self) + 24
   claim terminates
   claim never panics
@@ -150,6 +153,10 @@ pub fn OrderList.remove(edit self, handle: Handle<T>) -> T fails StaleHandle {
   claim if succeeds { @items == (old @items).without(at) }
   claim if succeeds { identical(some(result), (old self).value_of(handle)) }
   claim if succeeds { @has_expired(handle) and @keeps_all_but(handle, old self) }
+  claim if succeeds {
+    @room() == (old self).room() + Int(not handle.is_last_in_slot())
+  }
+
   claim never panics
 
   @chain.unlink(@slot_of(handle))
@@ -365,7 +372,10 @@ pub spec fn OrderList.became_large_since(self, before: OrderList<T>) -> Bool {
   before.arena.slot_count() < large_slot_count <= @arena.slot_count()
 }
 
-pub spec fn OrderList.is_full(self) -> Bool { @arena.is_full() }
+// How many more items can be inserted.
+pub spec fn OrderList.room(self) -> Int { @arena.room() }
+
+pub spec fn OrderList.is_full(self) -> Bool { @room() == 0 }
 
 // Whether a handle is too old to name an item.
 pub spec fn OrderList.has_expired(self, handle: Handle<T>) -> Bool { @arena.has_expired(handle) }
