@@ -65,7 +65,7 @@ To walk a whole list, `values()` and `handles()` are faster than calling `next`.
 ## What's proved
 - A walk by `first` and `next` meets every item once, and comparing two items agrees with their positions in it. `last`, `previous` and `handles` follow the same order, `values` gives each item's value in that order, and `size` and `is_empty` count the same items.
 - An item goes exactly where it's inserted or moved, and all the others keep their order.
-- A handle finds its value through any inserts, moves, relabellings and changes to other items.
+- A handle finds its value through any inserts, moves, relabellings and changes to other items. Writing through `get` changes that value and nothing else.
 - Once an item is removed, its handle never names an item again. A call fails with `StaleHandle` exactly when it's given a handle that names none, and a call that fails changes nothing.
 - `insert` fails with `Full` exactly when there's no room. A new list has room for `max_size` items, an insert takes one item's room, and a removal gives it back, unless 2^31 - 1 items have had that room in turn. A removed item's slot is reused before a new one is made.
 - A comparison takes at most two steps, however long the list is. `has`, `get`, `first`, `last`, `next`, `previous` and each item of `handles` or `values` take at most one. A step is Stet's measure of work, roughly one pass of a loop.

@@ -215,3 +215,14 @@ pub fn find_value(list: OrderList<Text>, handle: Handle<Text>) -> read Text {
 
   list.get(handle)
 }
+
+// Writing through `get` changes that item's value, and no other value or position.
+pub fn write_value(edit list: OrderList<Text>, handle: Handle<Text>, value: Text) {
+  claim succeeds == (old list).has(handle)
+  claim if fails { identical(list, old list) }
+  claim if succeeds { list.value_of(handle) == some(value) }
+  claim list.items == (old list).items and list.keeps_all_but(handle, old list)
+  claim never panics
+
+  list.get(handle) = value
+}
