@@ -69,6 +69,7 @@ To walk a whole list, `values()` and `handles()` are faster than calling `next`.
 - Once an item is removed, its handle never names an item again. A call fails with `StaleHandle` exactly when it's given a handle that names none, and a call that fails changes nothing.
 - `insert` fails with `Full` exactly when there's no room. A new list has room for `max_size` items, an insert takes one item's room, and a removal gives it back, unless 2^31 - 1 items have had that room in turn. A removed item's slot is reused before a new one is made.
 - A comparison takes at most two steps, however long the list is. `has`, `get`, `first`, `last`, `next`, `previous` and each item of `handles` or `values` take at most one. A step is Stet's measure of work, roughly one pass of a loop.
+- A removal takes at most one step, except for a list's first, which takes one for each slot.
 - An insert or a move takes at most two steps for each label that it writes, and 24 more, so nothing but relabelling can make it slow. That leaves out the copying of a list that has outgrown its memory.
 - `insert` and `move` always finish. They, `remove`, `get`, the comparisons and the steps of a walk never panic, short of running out of memory.
 

@@ -157,6 +157,8 @@ pub fn OrderList.remove(edit self, handle: Handle<T>) -> T fails StaleHandle {
     @room() == (old self).room() + Int(not handle.is_last_in_slot())
   }
 
+  // Only a list's first removal takes longer, since it gives each slot a generation.
+  claim cost.steps() <= if (old self).has_had_removal() { 1 } else { (old @arena).slot_count() + 1 }
   claim never panics
 
   @chain.unlink(@slot_of(handle))
@@ -379,6 +381,10 @@ pub spec fn OrderList.is_full(self) -> Bool { @room() == 0 }
 
 // Whether a handle is too old to name an item.
 pub spec fn OrderList.has_expired(self, handle: Handle<T>) -> Bool { @arena.has_expired(handle) }
+
+pub spec fn OrderList.has_had_removal(self) -> Bool {
+  any handle: Handle<T> { @has_expired(handle) }
+}
 
 // Every other handle has the value that it had before, if any, and no expired one has come back.
 pub spec fn OrderList.keeps_all_but(self, changed: Handle<T>, before: OrderList<T>) -> Bool {
