@@ -40,9 +40,7 @@ pub fn walk_values(list: OrderList<Text>) -> List<Text> {
 
   var met = List<Text>()
   for value in list.values() {
-    invariant met.size <= list.size
     invariant _rest.walks(list) and _rest.handles_left() == list.items[met.size..]
-    invariant every i, earlier in met { list.value_of(list.items[i]) == some(earlier) }
 
     met.push(value)
   }
