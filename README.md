@@ -46,19 +46,19 @@ A *place* is `:front`, `:back`, `:before(handle)` or `:after(handle)`.
 - A list that grows to 2^18 items reserves room for 2^21, which isn't touched until it's needed.
 
 ## How it works
-Items carry rising 48-bit labels. A comparison reads the top 16 bits of each, and the rest only if those are equal. A new item takes a label between its neighbours', leaving most of the gap free if it continues a run. When there's none left, the smallest surrounding block of 8^k labels that has at most about n^(k/16) items is relabelled evenly, where n is the most items that the list has held. That comes to at most about 4 log2(n) labels for each insert or move on average, though one call can relabel the whole list. chain.stet has the argument.
+Items carry rising 48-bit labels. A comparison reads the top 16 bits of each, and the rest only if those are equal (labels.stet). A new item takes a label between its neighbours', leaving most of the gap free if it continues a run. When there's none left, the smallest surrounding block of 8^k labels that has at most about n^(k/16) items is relabelled evenly, where n is the most items that the list has held. That comes to at most about 4 log2(n) labels for each insert or move on average, though one call can relabel the whole list. chain.stet has the argument.
 
 Each item links to the one before it and the second one after it, so a walk loads two items at a time (ring.stet). A handle is a slot and that slot's generation, which never repeats (arena.stet).
 
 ## Speed
-Build a benchmark with `stet build bench/drawing.stet -o tmp/drawing`, and run it. These times are from one shared machine, where they vary by a third from run to run.
+Build a benchmark with `stet build bench/drawing.stet -o tmp/drawing`, and run it. These times are from one shared machine, where they vary up to twofold with its load.
 
 | Program | What it does | Time | Memory |
 |-|-|-|-|
-| bench/drawing.stet | 20 million edits to 50,000 shapes, with comparisons and walks | 2.8 s | 1.9 MB |
-| bench/build.stet | Ten builds of 2,000,000 tasks, with comparisons | 4.1 s | 73 MB |
-| test/scale.stet | An insert or a move among a million items, depending on where they go | 10 to 100 ns | |
-| test/scale.stet | A comparison of two random items among those | 8 to 15 ns | |
+| bench/drawing.stet | 20 million edits to 50,000 shapes, with comparisons and walks. It runs twice, with the comparisons in an `if` and in a sum | 2.2 to 4.3 s for either | 2.6 MB |
+| bench/build.stet | Ten builds of 2,000,000 tasks, with comparisons | 2.5 to 4.9 s | 73 MB |
+| test/scale.stet | An insert or a move among a million items, depending on where they go | 10 to 200 ns | |
+| test/scale.stet | A comparison of two random items among those | 8 to 20 ns | |
 
 To walk a whole list, `values()` and `handles()` are faster than calling `next`.
 
@@ -68,13 +68,20 @@ To walk a whole list, `values()` and `handles()` are faster than calling `next`.
 - A handle finds its value through any inserts, moves, relabellings and changes to other items. Writing through `get` changes that value and nothing else.
 - Once an item is removed, its handle never names an item again. A call fails with `StaleHandle` exactly when it's given a handle that names none, and a call that fails changes nothing.
 - `insert` fails with `Full` exactly when there's no room. A new list has room for `max_size` items, an insert takes one item's room, and a removal gives it back, unless 2^31 - 1 items have had that room in turn. A removed item's slot is reused before a new one is made.
-- A comparison takes at most two steps, however long the list is. `has`, `get`, `first`, `last`, `next`, `previous` and each item of `handles` or `values` take at most one. A step is Stet's measure of work, roughly one pass of a loop.
-- A removal takes at most one step, except for a list's first, which takes one for each slot.
-- An insert or a move takes at most two steps for each label that it writes, and 24 more, so nothing but relabelling can make it slow. That leaves out the copying of a list that has outgrown its memory.
 - `insert` and `move` always finish. They, `remove`, `get`, the comparisons and the steps of a walk never panic, short of running out of memory.
 
-The proofs are checked for lists of Text, and proved.stet has the ones that span several calls.
+These limits on time are proved too. They're in *steps*, which are Stet's measure of work: roughly one pass of a loop, or 16 bytes copied.
+- A comparison takes at most two steps, however long the list is. `has`, `get`, `first`, `last`, `next`, `previous` and each item of `handles` or `values` take at most one.
+- A removal takes at most one step, except for a list's first, which takes one for each slot and one more.
+- An insert or a move takes at most two steps for each label that it writes, and 24 more. How many it writes on average is only tested.
+
+Where the proofs stop:
+- The limits on steps leave out the copying when a list outgrows its memory, and the one insert that reserves room for 2^21 items.
+- The proofs are checked for the types of value that this package's own programs use, which are Text, Int and u8. proved.stet has the ones that span several calls.
+- They say nothing about a handle that's used with the wrong list, except that it's refused or names one of that list's items.
 
 ## What's only tested
-- How many labels are written on average. The list counts each one as it writes it, and tests hold that count to the bound above under nine ways of crowding one spot or one end. They do so on lists of up to 2^22 items, and on one that has shrunk from that size, where n is its size now. Others count them for runs.
+- That inserts and moves write only a logarithmic number of labels on average. chain.stet argues for it, and proves only its premise, that a block's limit at most quadruples from one level to the next. The list counts each label as it writes it, and test/relabelling.sh holds that count to 4 log2(n) + 3 for each call, under nine ways of crowding one spot or one end. It does so on lists of up to 2^22 items, and on one that has shrunk from that size, where n is its size now. Other tests count them for runs.
 - Values of other types. Generated steps also run every call against a plain list, and test/loads.stet checks the answers of both benchmarks on lists of their full size.
+
+The times under Speed are measured by hand, and no test limits them. If you change how labels are compared, run bench/drawing.stet and check that its two times still agree.
