@@ -68,20 +68,15 @@ To walk a whole list, `values()` and `handles()` are faster than calling `next`.
 - A handle finds its value through any inserts, moves, relabellings and changes to other items. Writing through `get` changes that value and nothing else.
 - Once an item is removed, its handle never names an item again. A call fails with `StaleHandle` exactly when it's given a handle that names none, and a call that fails changes nothing.
 - `insert` fails with `Full` exactly when there's no room. A new list has room for `max_size` items, an insert takes one item's room, and a removal gives it back, unless 2^31 - 1 items have had that room in turn. A removed item's slot is reused before a new one is made.
-- `insert` and `move` always finish. They, `remove`, `get`, the comparisons and the steps of a walk never panic, short of running out of memory.
-
-These limits on time are proved too. They're in *steps*, which are Stet's measure of work: roughly one pass of a loop, or 16 bytes copied.
-- A comparison takes at most two steps, however long the list is. `has`, `get`, `first`, `last`, `next`, `previous` and each item of `handles` or `values` take at most one.
-- A removal takes at most one step, except for a list's first, which takes one for each slot and one more.
-- An insert or a move takes at most two steps for each label that it writes, and 24 more. How many it writes on average is only tested.
+- `insert`, `move` and the comparisons always finish. They, `remove`, `get` and the steps of a walk never panic, short of running out of memory.
 
 Where the proofs stop:
-- The limits on steps leave out the copying when a list outgrows its memory, and the one insert that reserves room for 2^21 items.
+- They set no limit on a call's time.
 - The proofs are checked for the types of value that this package's own programs use, which are Text, Int and u8. proved.stet has the ones that span several calls.
 - They say nothing about a handle that's used with the wrong list, except that it's refused or names one of that list's items.
 
 ## What's only tested
-- That inserts and moves write only a logarithmic number of labels on average. chain.stet argues for it, and proves only its premise, that a block's limit at most quadruples from one level to the next. The list counts each label as it writes it, and test/relabelling.sh holds that count to 4 log2(n) + 3 for each call, under nine ways of crowding one spot or one end. It does so on lists of up to 2^22 items, and on one that has shrunk from that size, where n is its size now. Other tests count them for runs.
+- That inserts and moves write only a logarithmic number of labels on average. chain.stet argues for it, and proves only its premise, that a block's limit at most quadruples from one level to the next. The list counts each label as it writes it, and test/relabelling.sh holds that count to 4 log2(n) + 3 for each call, under nine ways of crowding one spot or one end. It does so on lists of up to 2^22 items, and on one that has shrunk from that size, where n is its size now. Other tests count them for runs. The labels that are only read, in the search for a block, aren't counted.
 - Values of other types. Generated steps also run every call against a plain list, and test/loads.stet checks the answers of both benchmarks on lists of their full size.
 
 The times under Speed are measured by hand, and no test limits them. If you change how labels are compared, run bench/drawing.stet and check that its two times still agree.

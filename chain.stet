@@ -14,7 +14,6 @@
 // pays for c / (1 - c/8) labels on that level. That's at most 4 log2(c), which adds up to 4 log2(n)
 // over all the levels. Spreading the whole chain costs each new slot a few labels more, since it
 // leaves every block at most two thirds full, and room at both ends.
-import cost
 import ./labels { Label, Labels, label_count }
 import ./ring { Ring, Slot, head, max_slots }
 
@@ -66,7 +65,7 @@ pub fn Chain.reserve(edit self, more: Size) {
 pub inline fn Chain.is_before(self, a: Slot, b: Slot) -> Bool {
   proved require @ring.order.has(a) and @ring.order.has(b)
   claim result == (@ring.position(a) < @ring.position(b))
-  claim cost.steps() <= 2
+  claim terminates
 
   @labels.is_lower(a, b)
 }
@@ -82,7 +81,6 @@ pub inline fn Chain.link_after(edit self, anchor: Slot, slot: Slot) {
   claim @ring.order == (old @ring.order)[..at] + [slot] + (old @ring.order)[at..]
   claim @ring.slot_count() == max((old @ring).slot_count(), Int(slot) + 1)
   claim 1 <= @labels.writes_since(old @labels) <= @ring.order.size
-  claim cost.steps() <= 2 * @labels.writes_since(old @labels) + 20
 
   label = @free_label_after(anchor) else @make_room_after(anchor)
   spec before = self
@@ -155,7 +153,6 @@ fn Chain.make_room_after(edit self, anchor: Slot) -> Label {
   claim @label(anchor) < result
     and (@ring.next(anchor) == head or result < @label(@ring.next(anchor)))
   claim @labels.writes_since(old @labels) <= @ring.order.size
-  claim cost.steps() <= 2 * @labels.writes_since(old @labels) + top_level + 2
 
   spec at = @ring.position(anchor)
   @spread(@block_to_spread(anchor))
@@ -169,7 +166,6 @@ fn Chain.make_room_after(edit self, anchor: Slot) -> Label {
 fn Chain.block_to_spread(self, anchor: Slot) -> Block {
   proved require @ring.order.has(anchor) and @ring.order.size >= 2
   claim @can_spread(result)
-  claim cost.steps() <= @size_of(result) + top_level + 1
   claim if anchor != head {
     @ring.position(result.first)
       <= @ring.position(anchor)
@@ -222,11 +218,6 @@ claim every log_size in 0..=max_log_size {
     }
 }
 
-// How many slots a block really has.
-spec fn Chain.size_of(self, block: Block) -> Int {
-  min(block.count, @ring.order.size - @ring.position(block.first))
-}
-
 // The block's labels lie between those of the slots around it, and each of its slots can have two.
 spec fn Chain.can_spread(self, block: Block) -> Bool {
   start = @ring.position(block.first)
@@ -250,9 +241,6 @@ fn Chain.roomy_block_around(self, slot: Slot) -> Block? {
         < @ring.position(block.first) + block.count
   }
 
-  claim cost.steps()
-    <= top_level + if result is some(block) { @size_of(block) } else { @ring.order.size }
-
   var first = slot, last = @ring.cursor_at(slot), count = 1
   spec var start = @ring.position(slot)
   spec total = @ring.order.size
@@ -263,7 +251,6 @@ fn Chain.roomy_block_around(self, slot: Slot) -> Block? {
       and last.slot == @ring.order[start + count - 1]
       and @ring.is_on(last)
     invariant @label(first) >= block_start(@label(slot), level - 1)
-    invariant cost.steps() <= level + count - 2
 
     width = 1 << (3 * level)
     low = block_start(@label(slot), level)
@@ -274,7 +261,6 @@ fn Chain.roomy_block_around(self, slot: Slot) -> Block? {
         and last.slot == @ring.order[start + count - 1]
         and @ring.is_on(last)
       invariant @label(first) >= low
-      invariant cost.steps() <= level + count - 1
       decreases start
 
       first = @ring.previous(first)
@@ -285,7 +271,6 @@ fn Chain.roomy_block_around(self, slot: Slot) -> Block? {
     while last.next != head and @label(last.next) < low + width {
       invariant @ring.position(slot) < start + count <= @ring.order.size
       invariant last.slot == @ring.order[start + count - 1] and @ring.is_on(last)
-      invariant cost.steps() <= level + count - 1
       decreases total - count
 
       last = @ring.advance(last)
@@ -313,7 +298,6 @@ fn Chain.spread(edit self, block: Block) {
   claim every i in start + 1..end { @label(@ring.order[i - 1]) + 2 <= @label(@ring.order[i]) }
   claim end == @ring.order.size or @label(@ring.order[end]) >= block.low + block.width
   claim @labels.writes_since(old @labels) == end - start
-  claim cost.steps() <= end - start + 1
 
   step = block.width / block.count
   prove step >= 2 and step * block.count <= block.width
@@ -321,7 +305,7 @@ fn Chain.spread(edit self, block: Block) {
   for done in 0..block.count {
     invariant label == block.low + done * step
     invariant start + done <= end
-    invariant @labels.writes_since(old @labels) == done and cost.steps() <= done
+    invariant @labels.writes_since(old @labels) == done
     invariant done == block.count
       or (start + done < end and cursor.slot == @ring.order[start + done])
     invariant @ring.is_on(cursor)

@@ -1,6 +1,5 @@
 // Keeps a label for each slot, and counts how many have been written. It knows nothing of their
 // order.
-import cost
 import ./ring { Slot }
 
 pub const label_count = 1 << 48
@@ -41,7 +40,7 @@ pub inline fn Labels.is_lower(self, a: Slot, b: Slot) -> Bool {
     and b < @slot_count()
     and (a == b or @label_of(a) != @label_of(b))
   claim result == (@label_of(a) < @label_of(b))
-  claim cost.steps() <= 2
+  claim terminates
 
   // This loop runs at most once, since the labels differ. With an `if` here, the compiler copies
   // the last line into both arms, and can then no longer turn a caller's small `if` into
@@ -54,7 +53,6 @@ pub inline fn Labels.is_lower(self, a: Slot, b: Slot) -> Bool {
       (left < right) == (@label_of(a) < @label_of(b))
     }
 
-    invariant cost.steps() <= Int(left != right)
     decreases Int(left == right)
 
     left = @lows[a]

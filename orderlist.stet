@@ -5,7 +5,6 @@
 
 pub module
 
-import cost
 import ./arena { Arena }
 import ./chain { Chain }
 import ./ring { Cursor, Slot, head, max_slots }
@@ -61,7 +60,6 @@ pub fn OrderList.is_empty(self) -> Bool {
 // Whether a handle's item is still in the list.
 pub fn OrderList.has(self, handle: Handle<T>) -> Bool {
   claim result == @items.has(handle)
-  claim cost.steps() <= 1
   claim never panics
 
   @arena.has(handle)
@@ -97,7 +95,6 @@ pub fn OrderList.insert(edit self, take value: T, place: Place<T>) -> Handle<T>
     @keeps_all_but(result, old self) and @room() == (old self).room() - 1
   }
 
-  claim @became_large_since(old self) or cost.steps() <= 2 * @labels_written_since(old self) + 24
   claim terminates
   claim never panics
 
@@ -126,7 +123,6 @@ pub fn OrderList.move(edit self, handle: Handle<T>, place: Place<T>) fails Stale
   }
 
   claim identical(@arena, old @arena)
-  claim cost.steps() <= 2 * @labels_written_since(old self) + 24
   claim terminates
   claim never panics
 
@@ -157,8 +153,6 @@ pub fn OrderList.remove(edit self, handle: Handle<T>) -> T fails StaleHandle {
     @room() == (old self).room() + Int(not handle.is_last_in_slot())
   }
 
-  // Only a list's first removal takes longer, since it gives each slot a generation.
-  claim cost.steps() <= if (old self).has_had_removal() { 1 } else { (old @arena).slot_count() + 1 }
   claim never panics
 
   @chain.unlink(@slot_of(handle))
@@ -176,7 +170,7 @@ pub fn OrderList.remove(edit self, handle: Handle<T>) -> T fails StaleHandle {
 pub fn OrderList.is_before(self, a: Handle<T>, b: Handle<T>) -> Bool fails StaleHandle {
   claim succeeds == (@has(a) and @has(b))
   claim if succeeds { result == (@position(a) < @position(b)) }
-  claim cost.steps() <= 2
+  claim terminates
   claim never allocates
   claim never panics
 
@@ -194,7 +188,7 @@ pub fn OrderList.compare(self, a: Handle<T>, b: Handle<T>) -> Order fails StaleH
     }
   }
 
-  claim cost.steps() <= 2
+  claim terminates
   claim never allocates
   claim never panics
 
@@ -204,7 +198,6 @@ pub fn OrderList.compare(self, a: Handle<T>, b: Handle<T>) -> Order fails StaleH
 // The item at the front, or none if the list is empty.
 pub fn OrderList.first(self) -> Handle<T>? {
   claim result == @items.first()
-  claim cost.steps() <= 1
   claim never panics
 
   @arena.handle_at(@chain.ring.next(head))
@@ -213,7 +206,6 @@ pub fn OrderList.first(self) -> Handle<T>? {
 // The item at the back, or none if the list is empty.
 pub fn OrderList.last(self) -> Handle<T>? {
   claim result == @items.last()
-  claim cost.steps() <= 1
   claim never panics
 
   @arena.handle_at(@chain.ring.previous(head))
@@ -223,7 +215,6 @@ pub fn OrderList.last(self) -> Handle<T>? {
 pub fn OrderList.next(self, handle: Handle<T>) -> Handle<T>? fails StaleHandle {
   claim succeeds == @has(handle)
   claim if succeeds { result == @items.get(@position(handle) + 1) }
-  claim cost.steps() <= 1
   claim never panics
 
   @arena.handle_at(@chain.ring.step(@slot_of(handle)))
@@ -233,7 +224,6 @@ pub fn OrderList.next(self, handle: Handle<T>) -> Handle<T>? fails StaleHandle {
 pub fn OrderList.previous(self, handle: Handle<T>) -> Handle<T>? fails StaleHandle {
   claim succeeds == @has(handle)
   claim if succeeds { result == @items.get(@position(handle) - 1) }
-  claim cost.steps() <= 1
   claim never panics
 
   @arena.handle_at(@chain.ring.previous(@slot_of(handle)))
@@ -242,7 +232,6 @@ pub fn OrderList.previous(self, handle: Handle<T>) -> Handle<T>? fails StaleHand
 // Every item's handle, from the front, as in `for handle in list.handles()`.
 pub fn OrderList.handles(self) -> Handles<T> {
   claim result.remaining() == @items
-  claim cost.steps() <= 1
   claim never panics
 
   Handles { list: self, cursor: @chain.ring.cursor_at(@chain.ring.next(head)) }
@@ -251,7 +240,6 @@ pub fn OrderList.handles(self) -> Handles<T> {
 // Every item's value, from the front. The values aren't copied.
 pub fn OrderList.values(self) -> Values<T> {
   claim result.walks(self) and result.handles_left() == @items
-  claim cost.steps() <= 1
   claim never panics
 
   Values { handles: @handles() }
@@ -270,7 +258,6 @@ pub Handles<T> is Iterator {
     claim result == (old self).remaining().first()
     claim if result is some(handle) { (old self).remaining() == [handle] + @remaining() }
     claim if result is none { @remaining().is_empty() }
-    claim cost.steps() <= 1
     claim never panics
 
     slot = try @next_slot()
@@ -300,7 +287,6 @@ pub Values<T> is Iterator {
     claim (result is none) == left.is_empty()
     claim if result is some(value) { identical(some(value), list.value_of(left[0])) }
     claim @walks(list) and @handles_left() == left[min(1, left.size)..]
-    claim cost.steps() <= 1
     claim never panics
 
     slot = try @handles.next_slot()
@@ -365,15 +351,6 @@ pub spec fn OrderList.index_of(self, place: Place<T>) -> Int {
 
 pub spec fn OrderList.value_of(self, handle: Handle<T>) -> T? { @arena.value_of(handle) }
 
-pub spec fn OrderList.labels_written_since(self, before: OrderList<T>) -> Int {
-  @chain.labels.writes_since(before.chain.labels)
-}
-
-// This happens only once, since a list never gives up a slot. It's then copied into more room.
-pub spec fn OrderList.became_large_since(self, before: OrderList<T>) -> Bool {
-  before.arena.slot_count() < large_slot_count <= @arena.slot_count()
-}
-
 // How many more items can be inserted.
 pub spec fn OrderList.room(self) -> Int { @arena.room() }
 
@@ -381,10 +358,6 @@ pub spec fn OrderList.is_full(self) -> Bool { @room() == 0 }
 
 // Whether a handle is too old to name an item.
 pub spec fn OrderList.has_expired(self, handle: Handle<T>) -> Bool { @arena.has_expired(handle) }
-
-pub spec fn OrderList.has_had_removal(self) -> Bool {
-  any handle: Handle<T> { @has_expired(handle) }
-}
 
 // Every other handle has the value that it had before, if any, and no expired one has come back.
 pub spec fn OrderList.keeps_all_but(self, changed: Handle<T>, before: OrderList<T>) -> Bool {

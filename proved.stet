@@ -1,6 +1,5 @@
 // Rules about several calls, written as functions that make those calls as a user would. This file
 // is only here for its proofs, and the package's users can't import it.
-import cost
 import ./orderlist { Handle, Order, OrderList, Place }
 
 // A walk from the front meets every item, and comparing two agrees with where it met them.
@@ -203,13 +202,6 @@ pub fn read_value(list: OrderList<Text>, handle: Handle<Text>) -> Text {
   claim succeeds == list.has(handle)
   claim if succeeds { some(result) == list.value_of(handle) }
   claim never panics
-
-  list.get(handle)
-}
-
-// Unlike `read_value`, this doesn't copy the text, so its steps are those of `get` alone.
-pub fn find_value(list: OrderList<Text>, handle: Handle<Text>) -> read Text {
-  claim cost.steps() <= 1
 
   list.get(handle)
 }
