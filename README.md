@@ -76,6 +76,7 @@ Where the proofs stop:
 - They say nothing about a handle that's used with the wrong list, except that it's refused or names one of that list's items.
 
 ## What's only tested
+- That a comparison takes constant time. test/comparison_time.stet fails if one takes over four times as long among a million items as among 16, whether they're spread out, crowded or half removed. The other calls that the table calls constant aren't timed.
 - That inserts and moves write only a logarithmic number of labels on average. chain.stet argues for it, and proves only its premise, that a block's limit at most quadruples from one level to the next. The list counts each label as it writes it, and test/relabelling.sh holds that count to 4 log2(n) + 3 for each call, under nine ways of crowding one spot or one end. It does so on lists of up to 2^22 items, and on one that has shrunk from that size, where n is its size now. Other tests count them for runs. The labels that are only read, in the search for a block, aren't counted.
 - Values of other types. Generated steps also run every call against a plain list, and test/loads.stet checks the answers of both benchmarks on lists of their full size.
 
