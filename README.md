@@ -43,7 +43,7 @@ A *place* is `:front`, `:back`, `:before(handle)` or `:after(handle)`.
 - A handle takes eight bytes, and can be copied, compared with `==` and used as a Map's key. **Use it only with the list that it came from,** or a later copy of that list. In any other, it may name an unrelated item.
 - A list holds up to `max_size` items, which is 2^31 - 1. Beyond that, `insert` fails with `Full`.
 - An item takes 14 bytes besides its optional value, or 18 once any item has been removed. The first `remove` adds those four bytes to every item, so that one call takes time in proportion to the list. A removed item's memory is reused, but the list never shrinks.
-- A list that grows to 2^18 items reserves room for 2^21, which isn't touched until it's needed.
+- A list's room doubles as it grows, so it asks for up to twice the memory that its items need.
 
 ## How it works
 Items carry rising 48-bit labels. A comparison reads the top 16 bits of each, and the rest only if those are equal (labels.stet). A new item takes a label between its neighbours', leaving most of the gap free if it continues a run. When there's none left, the smallest surrounding block of 8^k labels that has at most about n^(k/16) items is relabelled evenly, where n is the most items that the list has held. That comes to at most about 4 log2(n) labels for each insert or move on average, though one call can relabel the whole list. chain.stet has the argument.
@@ -56,7 +56,7 @@ Build a benchmark with `stet build bench/drawing.stet -o tmp/drawing`, and run i
 | Program | What it does | Time | Memory |
 |-|-|-|-|
 | bench/drawing.stet | 20 million edits to 50,000 shapes, with comparisons and walks. It runs twice, with the comparisons in an `if` and in a sum | 2.2 to 4.3 s for either | 2.6 MB |
-| bench/build.stet | Ten builds of 2,000,000 tasks, with comparisons | 2.5 to 4.9 s | 73 MB |
+| bench/build.stet | Ten builds of 2,000,000 tasks, with comparisons | 2.5 to 4.9 s | 110 MB |
 | test/scale.stet | An insert or a move among a million items, depending on where they go | 10 to 200 ns | |
 | test/scale.stet | A comparison of two random items among those | 8 to 20 ns | |
 
@@ -78,6 +78,7 @@ Where the proofs stop:
 ## What's only tested
 - That a comparison takes constant time. test/comparison_time.stet fails if one takes over four times as long among a million items as among 16, whether they're spread out, crowded or half removed. The other calls that the table calls constant aren't timed.
 - That inserts and moves write only a logarithmic number of labels on average. chain.stet argues for it, and proves only its premise, that a block's limit at most quadruples from one level to the next. The list counts each label as it writes it, and test/relabelling.sh holds that count to 4 log2(n) + 3 for each call, under nine ways of crowding one spot or one end. It does so on lists of up to 2^22 items, and on one that has shrunk from that size, where n is its size now. Other tests count them for runs. The labels that are only read, in the search for a block, aren't counted.
+- That a list asks for at most twice the memory that its items have needed. test/memory.stet checks that after every insert and removal, on lists of up to 2^22 items.
 - Values of other types. Generated steps also run every call against a plain list, and test/loads.stet checks the answers of both benchmarks on lists of their full size.
 
 The times under Speed are measured by hand, and no test limits them. If you change how labels are compared, run bench/drawing.stet and check that its two times still agree.

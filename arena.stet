@@ -73,13 +73,6 @@ pub fn Arena.new(slot_limit: Int) -> Arena<T> {
 // How many slots have been made, including the head's.
 pub fn Arena.slot_count(self) -> Size { @values.size }
 
-// Makes room for more values.
-pub fn Arena.reserve(edit self, more: Size) {
-  claim identical(self, old self)
-
-  @values.reserve_exact(more)
-}
-
 pub fn Arena.has(self, handle: Handle<T>) -> Bool {
   if handle.slot() < @generations.size {
     @generations[handle.slot()] == handle.generation()

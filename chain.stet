@@ -54,14 +54,6 @@ pub fn Chain.new() -> Chain {
   Chain { ring: Ring.new(), labels: Labels.new(), newest: head }
 }
 
-// Makes room for more slots.
-pub fn Chain.reserve(edit self, more: Size) {
-  claim identical(self, old self)
-
-  @ring.reserve(more)
-  @labels.reserve(more)
-}
-
 pub inline fn Chain.is_before(self, a: Slot, b: Slot) -> Bool {
   proved require @ring.order.has(a) and @ring.order.has(b)
   claim result == (@ring.position(a) < @ring.position(b))

@@ -25,14 +25,6 @@ pub fn Labels.new() -> Labels { Labels { highs: [0], lows: [0], write_count: 0 }
 
 pub fn Labels.slot_count(self) -> Size { @highs.size }
 
-// Makes room for more labels.
-pub fn Labels.reserve(edit self, more: Size) {
-  claim identical(self, old self)
-
-  @highs.reserve_exact(more)
-  @lows.reserve_exact(more)
-}
-
 pub inline fn Labels.get(self, slot: Slot) -> Label { Int(@highs[slot]) * per_high + @lows[slot] }
 
 pub inline fn Labels.is_lower(self, a: Slot, b: Slot) -> Bool {

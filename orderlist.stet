@@ -16,12 +16,6 @@ pub type Full = arena.Full
 // The most items that a list can hold, which is 2^31 - 1.
 pub const max_size = max_slots - 1
 
-// A list that fills this many slots makes room for eight times as many at once. Doubling three
-// times would copy it each time, and the allocator would hold on to the old blocks, while spare
-// room costs nothing until it's used. At other sizes it doubles as usual, so that the spare room is
-// bounded.
-const large_slot_count = 1 << 18
-
 // Where to put an item.
 pub type Place<T> = front | back | before(Handle<T>) | after(Handle<T>)
 
@@ -99,13 +93,11 @@ pub fn OrderList.insert(edit self, take value: T, place: Place<T>) -> Handle<T>
   claim never panics
 
   anchor = @slot_before(place)
-  old_slot_count = @arena.slot_count()
   handle = @arena.add(value)
   @chain.link_after(anchor, handle.slot())
   proof pigeonhole_in_range(@chain.ring.order, slot => Int(slot), 0, max_slots)
   @size += 1
   @items = proof_only(@items[..at] + [handle] + @items[at..])
-  if old_slot_count < large_slot_count <= @arena.slot_count() { @reserve(8 * large_slot_count) }
   handle
 }
 
@@ -292,15 +284,6 @@ pub Values<T> is Iterator {
     slot = try @handles.next_slot()
     @handles.list.arena.value_at(slot)
   }
-}
-
-// Makes room for this many slots in all.
-fn OrderList.reserve(edit self, slot_count: Size) {
-  claim identical(self, old self)
-
-  more = max(slot_count - @arena.slot_count(), 0)
-  @arena.reserve(more)
-  @chain.reserve(more)
 }
 
 fn OrderList.slot_of(self, handle: Handle<T>) -> Slot fails StaleHandle {

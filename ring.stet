@@ -42,13 +42,6 @@ pub fn Ring.new() -> Ring {
 // How many slots have ever been in the ring, including the head.
 pub fn Ring.slot_count(self) -> Size { @links.size }
 
-// Makes room for more slots.
-pub fn Ring.reserve(edit self, more: Size) {
-  claim identical(self, old self)
-
-  @links.reserve_exact(more)
-}
-
 // How many slots come before this one, or -1 if it isn't in the ring.
 pub spec fn Ring.position(self, slot: Slot) -> Int { @order.find(slot) else -1 }
 

@@ -8,8 +8,8 @@ import tasks
 // README.md's 18 bytes for an item, and 4 more once it's removed.
 const bytes_per_item = 22
 
-// Small blocks are rounded up.
-const slack_bytes = 16 << 10
+// The allocator's own overhead was seen to reach 18 KB, and doesn't grow with the list.
+const slack_bytes = 32 << 10
 
 type History = grown | with_removals | refilled | copied
 
@@ -52,8 +52,15 @@ fn grow<T: Copy + Owned>(edit list: OrderList<T>, value: T, size: Int, edit mete
 
 fn oldest<T>(list: OrderList<T>) -> Handle<T> { list.first() else panic("the list has an item") }
 
-// `value_bytes` is the size of an optional T.
-fn measure<T: Copy + Owned>(history: History, value: T, value_bytes: Int, size: Int) {
+// What an optional value takes in a plain List, which depends on how the program was built.
+fn optional_bytes<T: Copy + Owned>(value: T) -> Int {
+  left_before = memory_left()
+  plain = List.filled(1 << 16, some(value))
+  (left_before - memory_left() + plain.size / 2) / plain.size  // This rounds off the overhead.
+}
+
+fn measure<T: Copy + Owned>(history: History, value: T, size: Int) {
+  value_bytes = optional_bytes(value)
   var meter = Meter { history, value_bytes, left_at_start: memory_left() }
   var list = OrderList<T>.new()
   grow(edit list, value, size / 3, edit meter)
@@ -77,9 +84,9 @@ fn main() {
   limits = tasks.Limits { memory: 4 << 30 }
   for history in History.all {
     tasks.isolated(limits: limits, () => {
-      measure(history, u8(0), 2, 1 << 22)
-      measure(history, 0, 9, 1 << 22)
-      measure(history, Polygon { corners: [(0.0, 0.0); 8] }, 136, 1 << 19)
+      measure(history, u8(0), 1 << 22)
+      measure(history, 0, 1 << 22)
+      measure(history, Polygon { corners: [(0.0, 0.0); 8] }, 1 << 19)
     })
   }
 }
