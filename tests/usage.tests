@@ -127,3 +127,24 @@ test "a value can be optional, borrowed or impossible to copy" {
   for held in tickets.values() { expect held.number == 7 }
   expect tickets.remove(ticket).number == 7
 }
+
+test "a value that's none doesn't end a walk or remove its item" {
+  var list = OrderList<Int?>.new()
+  first = list.insert(1, :back)
+  _ = list.insert(none, :back)
+  _ = list.insert(3, :back)
+  list.get(first) = none
+  expect list.has(first) and list.values().map(value => value else 0) == [0, 0, 3]
+}
+
+type Group { name: Text, members: OrderList<Group> = OrderList.new() }
+
+test "a value can hold a list of its own kind, and be changed through both" {
+  var drawing = OrderList<Group>.new()
+  house = drawing.insert(Group { name: "house" }, :back)
+  _ = drawing.get(house).members.insert(Group { name: "wall" }, :back)
+  door = drawing.get(house).members.insert(Group { name: "door" }, :front)
+  drawing.get(house).members.move(door, :back)
+  expect drawing.size == 1
+  expect drawing.remove(house).members.values().map(group => copy group.name) == ["wall", "door"]
+}
