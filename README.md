@@ -40,7 +40,7 @@ A *place* is `:front`, `:back`, `:before(handle)` or `:after(handle)`.
 | `size`, `is_empty()` | Count the items | constant |
 
 - Given the handle of a removed item, `has` returns false, and every other call fails with `StaleHandle` and changes nothing.
-- A handle takes eight bytes, and can be copied, compared with `==` and used as a Map's key. **Use it only with the list that it came from,** or a later copy of that list. In any other, it may name an unrelated item.
+- A handle takes eight bytes, and can be copied, compared with `==` and used as a Map's key. **Use it only with the list that it came from,** or a later copy of that list. In any other, it may name an unrelated item, and the call isn't refused. That includes an earlier copy, so if you undo by going back to one, drop the handles that were made since.
 - A list holds up to `max_size` items, which is 2^31 - 1. Beyond that, `insert` fails with `Full`.
 - An item takes 14 bytes besides its optional value, or 18 once any item has been removed. The first `remove` adds those four bytes to every item, so that one call takes time in proportion to the list. A removed item's memory is reused, but the list never shrinks.
 - A list's room doubles as it grows, so it asks for up to twice the memory that its items need.
@@ -51,7 +51,7 @@ Items carry rising 48-bit labels. A comparison reads the top 16 bits of each, an
 Each item links to the one before it and the second one after it, so a walk loads two items at a time (ring.stet). A handle is a slot and that slot's generation, which never repeats (arena.stet).
 
 ## Speed
-Build a benchmark with `stet build bench/drawing.stet -o tmp/drawing`, and run it. These times are from one shared machine, where they vary up to twofold with its load.
+Build a benchmark with `stet build bench/drawing.stet -o tmp/drawing`, and run it. These times are from one shared machine, where they vary up to twofold with its load. On another, the builds took 12 to 17 s, and a move to a random place 400 ns.
 
 | Program | What it does | Time | Memory |
 |-|-|-|-|
@@ -68,16 +68,18 @@ To walk a whole list, `values()` and `handles()` are faster than calling `next`.
 - A handle finds its value through any inserts, moves, relabellings and changes to other items. Writing through `get` changes that value and nothing else.
 - Once an item is removed, its handle never names an item again. A call fails with `StaleHandle` exactly when it's given a handle that names none, and a call that fails changes nothing.
 - `insert` fails with `Full` exactly when there's no room. A new list has room for `max_size` items, an insert takes one item's room, and a removal gives it back, unless 2^31 - 1 items have had that room in turn. A removed item's slot is reused before a new one is made.
-- `insert`, `move` and the comparisons always finish. They, `remove`, `get` and the steps of a walk never panic, short of running out of memory.
+- `insert`, `move` and the comparisons always finish. They, `remove`, `get` and the steps of a walk never panic.
 
 Where the proofs stop:
 - They set no limit on a call's time.
-- The proofs are checked for the types of value that this package's own programs use, which are Text, Int and u8. proved.stet has the ones that span several calls.
+- They assume that memory doesn't run out.
+- Each call is proved only for the types of value that this package's own programs give it, such as Int and Text. To have it proved for yours, put a claim on your own function that makes the call. proved.stet has the proofs that span several calls.
+- A program that says `must not panic` is rejected if it uses the list. `must only panic explicitly` is accepted, and so is `claim never panics` on a function of yours.
 - They say nothing about a handle that's used with the wrong list, except that it's refused or names one of that list's items.
 
 ## What's only tested
 - That a comparison takes constant time. test/comparison_time.stet fails if one takes over four times as long among a million items as among 16, whether they're spread out, crowded or half removed. The other calls that the table calls constant aren't timed.
-- That inserts and moves write only a logarithmic number of labels on average. chain.stet argues for it, and proves only its premise, that a block's limit at most quadruples from one level to the next. The list counts each label as it writes it, and test/relabelling.sh holds that count to 4 log2(n) + 3 for each call, under nine ways of crowding one spot or one end. It does so on lists of up to 2^22 items, and on one that has shrunk from that size, where n is its size now. Other tests count them for runs. The labels that are only read, in the search for a block, aren't counted.
+- That inserts and moves write only a logarithmic number of labels on average. chain.stet argues for it, and proves only its premise, that a block's limit at most quadruples from one level to the next. The list counts each label as it writes it, and test/relabelling.sh holds the average so far to about 4 log2(n) + 3 labels a call, under nine ways of crowding one spot or one end. It does so on lists of up to 2^22 items, and on one that has shrunk from that size, where n is its size now. Other tests count them for runs. The labels that are only read, in the search for a block, aren't counted.
 - That a list asks for at most twice the memory that its items have needed. test/memory.stet checks that after every insert and removal, on lists of up to 2^22 items.
 - Values of other types. Generated steps also run every call against a plain list, and test/loads.stet checks the answers of both benchmarks on lists of their full size.
 
