@@ -1,36 +1,36 @@
 # Notes
 
 ## Open questions
-- **Should a handle from another list be refused?** SPEC.md speaks only of removed items, and a
-  handle isn't tied to its list. The first items of any two lists have equal handles, so
-  `b.remove(handle_from_a)` removes one of b's items with no warning, even if a's has been removed.
-  Telling lists apart would take a larger handle, and an id for each list: either a random one,
-  which every user would have to grant, or one that the user passes to `new`.
-- **Should a handle be refused after an undo?** Copy a list, insert "sun", go back to the copy and
-  insert "moon": the sun's handle now names the moon. An id for each list wouldn't help, since a
-  copy has the same one. It would take a random number in each handle, or a call that restores a
-  copy and expires the handles made since.
-- **Should a refused insert give its value back?** It drops it, so a value that can't be copied is
-  lost. The failure could carry the value, but every caller's `catch` would then have to change.
-- **Should a program that says `must not panic` be able to use the list?** It's rejected today. The
-  package could say that line itself, once a few more guards are proved, but its users' builds
-  might then have to prove more for their own types.
+- **Should a full list take an insert that would free room by forgetting steps?** An edit forgets
+  the steps that could be redone, and perhaps the oldest, and those may hold items. The ticket says
+  that such items count toward the capacity until then, and that a refused call isn't an edit. So
+  the insert fails with `Full` and forgets nothing, and clearing the history frees the room.
 
 ## Rules that must always hold
-1. Comparing two items gives the order in which I meet them when I walk the list from the front.
+1. Comparing two items gives the order in which I meet them when I walk the list from the front,
+   after any undo or redo too.
 2. An item goes exactly where I insert or move it, and no other item changes its place.
 3. My handle names the same item, with the same value, through every move and relabelling.
-4. Once I remove an item, every call with its handle is refused, for good.
+   Whatever I undo, redo or forget, it never names any other item of its list.
+4. While an item is out of the list, every call with its handle is refused. That's for good, unless
+   a step that the list's history keeps can bring the item back.
 5. A call that's refused changes nothing.
-6. Comparing takes constant time, however long the list is.
-7. Inserting and moving take amortised logarithmic time, wherever I choose to put the items.
-8. A list asks for no more than about twice the memory that its items have needed.
+6. Comparing takes constant time, however long the list is, and after any undo or redo.
+7. Inserting and moving take amortised logarithmic time, wherever I choose to put the items. So do
+   undo and redo, for each edit in the step.
+8. A list asks for no more than about twice the memory that its items have needed. A history adds
+   memory for the edits that it keeps, and none for the list's length or for forgotten steps.
+9. Undoing a step gives exactly the items, order and handles that the list had before it, and
+   redoing gives those that it had after it. Neither fails for lack of room.
+10. An item comes back with the value that it had when it last left, and items that stay keep their
+    present values.
+11. Once no kept step can bring an item back, its value is released and its room can be reused.
 
 ## Other rules
-- An insert that's refused drops the value that it was given. To keep a value that can't be copied,
-  ask `has` of the neighbour first.
 - An insert beside a removed item fails with `StaleHandle` even if the list is also full.
 - A slot that has held 2^31 - 1 items in turn is never used again, so that no old handle comes back
-  to life. Each such slot lowers the list's capacity by one.
-- A copy of a list answers to the handles made before the copy. A later handle belongs to one of
-  the two, and may name an unrelated item in the other.
+  to life. Each such slot lowers the list's capacity by one. An item that comes back by an undo or
+  a redo doesn't count again.
+- A step whose edits cancel out, such as a move there and back, is still a step.
+- A redo that finds no step changes nothing, so it doesn't end the step that has begun.
+- Clearing the history forgets the step that has begun too, so the next edit begins a new one.

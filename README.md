@@ -42,6 +42,7 @@ A *place* is `:front`, `:back`, `:before(handle)` or `:after(handle)`.
 - Given the handle of a removed item, `has` returns false, and every other call fails with `StaleHandle` and changes nothing.
 - A handle takes eight bytes, and can be copied, compared with `==` and used as a Map's key. **Use it only with the list that it came from,** or a later copy of that list. In any other, it may name an unrelated item, and the call isn't refused. That includes an earlier copy, so if you undo by going back to one, drop the handles that were made since.
 - A list holds up to `max_size` items, which is 2^31 - 1. Beyond that, `insert` fails with `Full`.
+- An insert that's refused drops the value that it was given. To keep a value that can't be copied, ask `has` of the neighbour first.
 - An item takes 14 bytes besides its optional value, or 18 once any item has been removed. The first `remove` adds those four bytes to every item, so that one call takes time in proportion to the list. A removed item's memory is reused, but the list never shrinks.
 - A list's room doubles as it grows, so it asks for up to twice the memory that its items need.
 
