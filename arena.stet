@@ -5,6 +5,9 @@ import ./ring { Slot, head, max_slots }
 // Each slot has a generation, which goes up when a value is taken out and when the next is put in.
 // So it's even while the slot is in use, and never comes back to that of an old handle. A slot that
 // reaches this one has held 2^31 - 1 values, and is never used again.
+//
+// A value can also be hidden, which raises the generation but leaves the value in its slot. No
+// other can take that slot meanwhile, so it's safe to lower the generation again to restore it.
 const retired: u32 = 0xffff_fffd
 
 // A handle's slot is the low half of its bits, and its generation is the high half.
@@ -25,7 +28,7 @@ fn handle_of<T>(slot: Slot, generation: u32) -> Handle<T> {
   Handle { bits: u64(generation) * per_generation + slot }
 }
 
-// The item that a handle named has been removed.
+// The item that a handle named is out of the list.
 pub data StaleHandle {}
 
 StaleHandle is Shown {
@@ -51,12 +54,13 @@ pub type Arena<T> {
   claim @generations.is_empty() or @generations.size == @values.size
   claim every slot in 1..@values.size {
     generation = @generations.get(slot) else 0
-    generation <= retired and (@values[slot] is not none) == (generation % 2 == 0)
+    generation <= retired and (@values[slot] is not none or generation % 2 == 1)
   }
   // The vacant list has only slots that can take a value, and has none of them twice.
   claim every slot in @vacant {
     head < slot < @generations.size and @generations[slot] % 2 == 1 and @generations[slot] < retired
   }
+  claim every slot in @vacant { @values[slot] is none }
   claim every j in 0..@vacant.size {
     every i in 0..j { @vacant[i] != @vacant[j] }
   }
@@ -129,11 +133,33 @@ pub fn Arena.remove(edit self, handle: Handle<T>) -> T fails StaleHandle {
     @room() == (old self).room() + Int(not handle.is_last_in_slot())
   }
 
-  slot = @slot_of(handle)
+  if not @has(handle) { fail StaleHandle {} }
+  @hide(handle)
+  @release(handle)
+}
+
+// Has a value's handle refused, but keeps the value and its slot until it's restored or released.
+pub inline fn Arena.hide(edit self, handle: Handle<T>) {
+  proved require @has(handle)
+
   if @generations.is_empty() { @generations.grow_to(@values.size, 0) }
-  @generations[slot] += 1
+  @generations[handle.slot()] += 1
+}
+
+// Brings a hidden value back under the same handle.
+pub fn Arena.restore(edit self, handle: Handle<T>) {
+  proved require @is_hidden(handle)
+
+  @generations[handle.slot()] -= 1
+}
+
+// Takes a hidden value out for good, and frees its slot.
+pub inline fn Arena.release(edit self, handle: Handle<T>) -> T {
+  proved require @is_hidden(handle)
+
+  slot = handle.slot()
   if @generations[slot] != retired { @vacant.push(slot) }
-  @values[slot].take() else panic("a slot that's in use has a value")
+  @values[slot].take() else panic("a hidden value is still in its slot")
 }
 
 fn Arena.add_in_new_slot(edit self, take value: T) -> Handle<T> fails Full {
@@ -160,9 +186,17 @@ pub spec fn Arena.value_of(self, handle: Handle<T>) -> T? {
   if @has(handle) { @values[handle.slot()] } else { none }
 }
 
-// Whether a handle's slot has moved on to a later generation.
+pub spec fn Arena.is_hidden(self, handle: Handle<T>) -> Bool {
+  handle.slot() < @generations.size
+    and @generations[handle.slot()] == handle.generation() + 1
+    and @values[handle.slot()] is not none
+}
+
+// Whether a handle's slot has moved on to a later generation, for good.
 pub spec fn Arena.has_expired(self, handle: Handle<T>) -> Bool {
-  handle.slot() < @generations.size and handle.generation() < @generations[handle.slot()]
+  handle.slot() < @generations.size
+    and handle.generation() < @generations[handle.slot()]
+    and not @is_hidden(handle)
 }
 
 // Every other handle has the value that it had before, if any, and no expired one has come back.

@@ -42,3 +42,42 @@ test "a slot is retired before its generation can wrap around" {
   expect arena.add(3).slot() != first.slot()
   expect not arena.has(first) and not arena.has(last)
 }
+
+test "a hidden value is refused, and keeps its slot until it's restored" {
+  var arena = Arena<Text>.new(3)
+  sun = arena.add("sun")
+  arena.hide(sun)
+  expect not arena.has(sun) and arena.add("moon").slot() != sun.slot()
+  expect arena.remove(sun) fails StaleHandle {}
+  expect arena.add("star") fails Full {}
+
+  arena.restore(sun)
+  expect arena.value_at(arena.slot_of(sun)) == "sun" and arena.handle_at(sun.slot()) == sun
+}
+
+test "a released value's slot is reused under another handle" {
+  var arena = Arena<Text>.new(2)
+  sun = arena.add("sun")
+  arena.hide(sun)
+  expect arena.release(sun) == "sun"
+  moon = arena.add("moon")
+  arena.hide(moon)
+  expect moon != sun and not arena.has(sun)
+  arena.restore(moon)
+  expect arena.has(moon) and not arena.has(sun)
+}
+
+test "a slot's last value can be hidden and restored, and retires the slot once it's released" {
+  var arena = Arena<Int>.new(2)
+  first = arena.add(1)
+  _ = arena.remove(first)
+  arena.generations[first.slot()] = retired - 2
+  last = arena.add(2)
+  arena.hide(last)
+  arena.restore(last)
+  expect arena.has(last)
+
+  arena.hide(last)
+  expect arena.release(last) == 2
+  expect arena.add(3) fails Full {}
+}
