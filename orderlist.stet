@@ -8,6 +8,7 @@ pub module
 import ./arena { Arena }
 import ./chain { Chain }
 import ./ring { Cursor, Slot, head, max_slots }
+import ./step { Direction, Step }
 
 pub type Handle<T> = arena.Handle<T>
 pub type StaleHandle = arena.StaleHandle
@@ -284,6 +285,36 @@ pub Values<T> is Iterator {
     slot = try @handles.next_slot()
     @handles.list.arena.value_at(slot)
   }
+}
+
+// The next four calls are for a list that keeps a history.
+
+// The slot just before an item's own.
+internal fn OrderList.anchor_of(self, handle: Handle<T>) -> Slot fails StaleHandle {
+  @chain.ring.previous(@slot_of(handle))
+}
+
+// Takes an item out of the list, but keeps its value and its room so that it can come back.
+internal fn OrderList.hide(edit self, handle: Handle<T>) {
+  spec at = (old self).position(handle)
+
+  proved require @has(handle)
+
+  @chain.unlink(handle.slot())
+  @arena.hide(handle)
+  @size -= 1
+  @items = proof_only(@items.without(at))
+}
+
+// Gives up a hidden item for good, and returns its value.
+internal fn OrderList.release(edit self, handle: Handle<T>) -> T { @arena.release(handle) }
+
+// Undoes a step that led to the list's present order, or redoes one that began with it.
+internal fn OrderList.replay(edit self, step: Step<T>, direction: Direction) {
+  step.reorder(edit @chain, direction)
+  for handle in step.leaving(direction) { @arena.hide(handle) }
+  for handle in step.returning(direction) { @arena.restore(handle) }
+  @size += step.returning(direction).size - step.leaving(direction).size
 }
 
 fn OrderList.slot_of(self, handle: Handle<T>) -> Slot fails StaleHandle {
