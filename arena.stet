@@ -1,12 +1,12 @@
-// Keeps values in numbered slots, and tells a handle to a value from one to a value that's gone.
-// It knows nothing of their order.
+// Gives items numbered slots, and tells a handle to an item from one to an item that's gone. It
+// knows nothing of their values or their order.
 import ./ring { Slot, head, max_slots }
 
-// Each slot has a generation, which goes up when a value is taken out and when the next is put in.
+// Each slot has a generation, which goes up when an item is taken out and when the next is put in.
 // So it's even while the slot is in use, and never comes back to that of an old handle. A slot that
-// reaches this one has held 2^31 - 1 values, and is never used again.
+// reaches this one has held 2^31 - 1 items, and is never used again.
 //
-// A value can also be hidden, which raises the generation but leaves the value in its slot. No
+// An item can also be hidden, which raises the generation but doesn't make its slot vacant. No
 // other can take that slot meanwhile, so it's safe to lower the generation again to restore it.
 const retired: u32 = 0xffff_fffd
 
@@ -42,46 +42,44 @@ Full is Shown {
   fn text(self) -> Text { "the list is full" }
 }
 
-// The generations have a list of their own, so that checking a handle doesn't load its value. Until
-// a value is removed they would all be 0, so the list is empty and there's nothing to load at all.
+// Until an item is removed or hidden the generations would all be 0, so their list is empty and
+// checking a handle has nothing to load.
 pub type Arena<T> {
   slot_limit: Int where 1 <= it <= max_slots,
+  pub readonly slot_count: Size,  // How many slots have been made, including the head's.
   generations: List<u32>,
-  values: List<T?>,
   vacant: List<Slot>,
-} where generations.size <= values.size
-  claim 1 <= @values.size <= @slot_limit
-  claim @generations.is_empty() or @generations.size == @values.size
-  claim every slot in 1..@values.size {
-    generation = @generations.get(slot) else 0
-    generation <= retired and (@values[slot] is not none or generation % 2 == 1)
+  hidden: ProofOnly<SpecSet<Slot>> = proof_only(SpecSet<Slot>()),
+} where generations.size <= slot_count
+  claim 1 <= @slot_count <= @slot_limit
+  claim @generations.is_empty() or @generations.size == @slot_count
+  claim every generation in @generations { generation <= retired }
+  claim every slot: Slot {
+    if @hidden.has(slot) { slot < @generations.size and @generations[slot] % 2 == 1 }
   }
-  // The vacant list has only slots that can take a value, and has none of them twice.
+  // The vacant list has only slots that can take an item, and has none of them twice.
   claim every slot in @vacant {
     head < slot < @generations.size and @generations[slot] % 2 == 1 and @generations[slot] < retired
   }
-  claim every slot in @vacant { @values[slot] is none }
+  claim every slot in @vacant { not @hidden.has(slot) }
   claim every j in 0..@vacant.size {
     every i in 0..j { @vacant[i] != @vacant[j] }
   }
 
-// The ring's head counts toward the limit. Its slot never holds a value.
+// The ring's head counts toward the limit. Its slot never holds an item.
 pub fn Arena.new(slot_limit: Int) -> Arena<T> {
   require 1 <= slot_limit <= max_slots
   claim every handle: Handle<T> { not result.has(handle) }
   claim result.room() == slot_limit - 1
 
-  Arena { slot_limit, generations: [], values: [none], vacant: [] }
+  Arena { slot_limit, slot_count: 1, generations: [], vacant: [] }
 }
-
-// How many slots have been made, including the head's.
-pub fn Arena.slot_count(self) -> Size { @values.size }
 
 pub fn Arena.has(self, handle: Handle<T>) -> Bool {
   if handle.slot() < @generations.size {
     @generations[handle.slot()] == handle.generation()
   } else {
-    handle.bits < u64(@values.size)  // One test covers the slot, and that the generation is 0.
+    handle.bits < u64(@slot_count)  // One test covers the slot, and that the generation is 0.
   }
 }
 
@@ -90,18 +88,14 @@ pub fn Arena.slot_of(self, handle: Handle<T>) -> Slot fails StaleHandle {
   handle.slot()
 }
 
-// Returns the handle of the value in a slot, or none for the ring's head.
+// Returns the handle of the item in a slot, or none for the ring's head.
 pub fn Arena.handle_at(self, slot: Slot) -> Handle<T>? {
   proved require slot == head or @is_in_use(slot)
 
   if slot == head { none } else { handle_of(slot, @generations.get(slot) else 0) }
 }
 
-pub fn Arena.value_at(self, slot: Slot) -> edit T {
-  @values[slot] else panic("a slot that's in use has a value")
-}
-
-pub fn Arena.add(edit self, take value: T) -> Handle<T> fails Full {
+pub fn Arena.add(edit self) -> Handle<T> fails Full {
   claim fails == (old self).is_full()
   claim if fails { identical(self, old self) }
   claim if succeeds {
@@ -110,24 +104,22 @@ pub fn Arena.add(edit self, take value: T) -> Handle<T> fails Full {
       and not (old self).has_expired(result)
   }
 
-  claim if succeeds { identical(@value_of(result), some(old value)) }
+  claim if succeeds { @has(result) }
   claim if succeeds { @keeps_all_but(result, old self) }
   claim if succeeds { @room() == (old self).room() - 1 }
 
   // A new slot is made only if there's no vacant one.
-  claim @slot_count() == (old self).slot_count() + Int(succeeds and (old @vacant).is_empty())
+  claim @slot_count == (old self).slot_count + Int(succeeds and (old @vacant).is_empty())
 
-  slot = @vacant.pop() else return @add_in_new_slot(value)
-  @values[slot] = some(value)
+  slot = @vacant.pop() else return @add_in_new_slot()
   @generations[slot] += 1
   handle_of(slot, @generations[slot])
 }
 
-pub fn Arena.remove(edit self, handle: Handle<T>) -> T fails StaleHandle {
+pub fn Arena.remove(edit self, handle: Handle<T>) fails StaleHandle {
   claim succeeds == (old self).has(handle)
-  claim @slot_count() == (old self).slot_count()
+  claim @slot_count == (old self).slot_count
   claim if fails { identical(self, old self) }
-  claim if succeeds { identical(some(result), (old self).value_of(handle)) }
   claim if succeeds { @has_expired(handle) and @keeps_all_but(handle, old self) }
   claim if succeeds {
     @room() == (old self).room() + Int(not handle.is_last_in_slot())
@@ -138,40 +130,42 @@ pub fn Arena.remove(edit self, handle: Handle<T>) -> T fails StaleHandle {
   @release(handle)
 }
 
-// Has a value's handle refused, but keeps the value and its slot until it's restored or released.
+// Has an item's handle refused, but keeps its slot until it's restored or released.
 pub inline fn Arena.hide(edit self, handle: Handle<T>) {
   proved require @has(handle)
 
-  if @generations.is_empty() { @generations.grow_to(@values.size, 0) }
+  if @generations.is_empty() { @generations.grow_to(@slot_count, 0) }
   @generations[handle.slot()] += 1
+  @hidden = proof_only(@hidden.with_key(handle.slot()))
 }
 
-// Brings a hidden value back under the same handle.
+// Brings a hidden item back under the same handle.
 pub fn Arena.restore(edit self, handle: Handle<T>) {
   proved require @is_hidden(handle)
 
   @generations[handle.slot()] -= 1
+  @hidden = proof_only(@hidden.without(handle.slot()))
 }
 
-// Takes a hidden value out for good, and frees its slot.
-pub inline fn Arena.release(edit self, handle: Handle<T>) -> T {
+// Takes a hidden item out for good, and frees its slot.
+pub inline fn Arena.release(edit self, handle: Handle<T>) {
   proved require @is_hidden(handle)
 
   slot = handle.slot()
   if @generations[slot] != retired { @vacant.push(slot) }
-  @values[slot].take() else panic("a hidden value is still in its slot")
+  @hidden = proof_only(@hidden.without(slot))
 }
 
-fn Arena.add_in_new_slot(edit self, take value: T) -> Handle<T> fails Full {
-  if @values.size >= @slot_limit { fail Full {} }
-  slot = Slot(@values.size)
-  @values.push(some(value))
+fn Arena.add_in_new_slot(edit self) -> Handle<T> fails Full {
+  if @slot_count >= @slot_limit { fail Full {} }
+  slot = Slot(@slot_count)
+  @slot_count += 1
   if not @generations.is_empty() { @generations.push(0) }
   handle_of(slot, 0)
 }
 
-// How many more values can be added.
-pub spec fn Arena.room(self) -> Int { @vacant.size + @slot_limit - @values.size }
+// How many more items can be added.
+pub spec fn Arena.room(self) -> Int { @vacant.size + @slot_limit - @slot_count }
 
 pub spec fn Arena.is_full(self) -> Bool { @room() == 0 }
 
@@ -179,17 +173,15 @@ pub spec fn Arena.is_full(self) -> Bool { @room() == 0 }
 internal spec fn Handle.is_last_in_slot(self) -> Bool { @generation() / 2 + 1 == (1 << 31) - 1 }
 
 pub spec fn Arena.is_in_use(self, slot: Slot) -> Bool {
-  head < slot < @values.size and (@generations.get(slot) else 0) % 2 == 0
+  head < slot < @slot_count and (@generations.get(slot) else 0) % 2 == 0
 }
 
-pub spec fn Arena.value_of(self, handle: Handle<T>) -> T? {
-  if @has(handle) { @values[handle.slot()] } else { none }
-}
+pub spec fn Arena.is_taken(self, slot: Slot) -> Bool { @is_in_use(slot) or @hidden.has(slot) }
 
 pub spec fn Arena.is_hidden(self, handle: Handle<T>) -> Bool {
   handle.slot() < @generations.size
     and @generations[handle.slot()] == handle.generation() + 1
-    and @values[handle.slot()] is not none
+    and @hidden.has(handle.slot())
 }
 
 // Whether a handle's slot has moved on to a later generation, for good.
@@ -199,10 +191,10 @@ pub spec fn Arena.has_expired(self, handle: Handle<T>) -> Bool {
     and not @is_hidden(handle)
 }
 
-// Every other handle has the value that it had before, if any, and no expired one has come back.
+// Every other handle names an item just if it did before, and no expired one has come back.
 pub spec fn Arena.keeps_all_but(self, changed: Handle<T>, before: Arena<T>) -> Bool {
   every other: Handle<T> {
-    (other == changed or identical(@value_of(other), before.value_of(other)))
+    (other == changed or @has(other) == before.has(other))
       and (@has_expired(other) or not before.has_expired(other))
   }
 }

@@ -23,16 +23,23 @@ pub type Place<T> = front | back | before(Handle<T>) | after(Handle<T>)
 // Where one item stands, compared with another.
 pub type Order = earlier | same | later
 
-// An item has the same slot in the arena, which holds its value, and in the chain, which holds its
-// position.
+// An item has the same slot in the arena, which checks its handle, in the contents, which hold its
+// value, and in the chain, which holds its position.
 pub type OrderList<T> {
   arena: Arena<T>,
+  contents: List<T?>,
   internal readonly chain: Chain,  // relabelling.stet reads its labels.
   pub readonly size: Size,
   pub readonly items: ProofOnly<List<Handle<T>>>,  // Every item's handle, from the front.
 }
   // With this, checking a handle is the only test that a comparison needs before it reads a label.
-  where arena.slot_count() == chain.ring.slot_count()
+  // If the values were inside the arena, it would stop a type that wraps a list from offering
+  // `get`.
+  where arena.slot_count == chain.ring.slot_count() and arena.slot_count == contents.size
+  // A value is kept just while its item is in the list or hidden.
+  claim every slot: Slot {
+    if slot < @contents.size { (@contents[slot] is not none) == @arena.is_taken(slot) }
+  }
   claim @items.size == @size and @chain.ring.order.size == @size + 1
   claim every i, item in @items { @arena.has(item) and item.slot() == @chain.ring.order[i + 1] }
   claim every handle: Handle<T> {
@@ -43,7 +50,13 @@ pub fn OrderList.new() -> OrderList<T> {
   claim result.items.is_empty() and result.room() == max_size == (1 << 31) - 1
   claim never panics
 
-  OrderList { arena: Arena.new(max_slots), chain: Chain.new(), size: 0, items: proof_only([]) }
+  OrderList {
+    arena: Arena.new(max_slots),
+    contents: [none],
+    chain: Chain.new(),
+    size: 0,
+    items: proof_only([]),
+  }
 }
 
 pub fn OrderList.is_empty(self) -> Bool {
@@ -62,7 +75,7 @@ pub fn OrderList.has(self, handle: Handle<T>) -> Bool {
 
 // Returns an item's value itself and not a copy, so `list.get(handle).name = "x"` changes it.
 pub fn OrderList.get(self, handle: Handle<T>) -> edit T fails StaleHandle {
-  @arena.value_at(@arena.slot_of(handle))
+  @value_at(@arena.slot_of(handle))
 }
 
 // Adds an item, in amortised logarithmic time. Its handle is one that this list has never returned
@@ -94,7 +107,8 @@ pub fn OrderList.insert(edit self, take value: T, place: Place<T>) -> Handle<T>
   claim never panics
 
   anchor = @slot_before(place)
-  handle = @arena.add(value)
+  handle = @arena.add()
+  store(edit @contents, handle.slot(), value)
   @chain.link_after(anchor, handle.slot())
   proof pigeonhole_in_range(@chain.ring.order, slot => Int(slot), 0, max_slots)
   @size += 1
@@ -152,8 +166,9 @@ pub fn OrderList.remove(edit self, handle: Handle<T>) -> T fails StaleHandle {
   spec others = @items.without(at)
   prove every i, item in others { @arena.has(item) and item.slot() == @chain.ring.order[i + 1] }
   prove every item in others { item != handle }
-  value = @arena.remove(handle)
-  prove every item in others { @arena.value_of(item) is not none }
+  @arena.remove(handle)
+  value = @contents[handle.slot()].take() else panic("an item has a value")
+  prove every item in others { @arena.has(item) }
   @size -= 1
   @items = proof_only(others)
   value
@@ -283,7 +298,7 @@ pub Values<T> is Iterator {
     claim never panics
 
     slot = try @handles.next_slot()
-    @handles.list.arena.value_at(slot)
+    @handles.list.value_at(slot)
   }
 }
 
@@ -306,8 +321,11 @@ internal fn OrderList.hide(edit self, handle: Handle<T>) {
   @items = proof_only(@items.without(at))
 }
 
-// Gives up a hidden item for good, and returns its value.
-internal fn OrderList.release(edit self, handle: Handle<T>) -> T { @arena.release(handle) }
+// Gives up a hidden item for good, and drops its value.
+internal fn OrderList.release(edit self, handle: Handle<T>) {
+  @arena.release(handle)
+  @contents[handle.slot()] = none
+}
 
 // Undoes a step that led to the list's present order, or redoes one that began with it.
 internal fn OrderList.replay(edit self, step: Step<T>, direction: Direction) {
@@ -315,6 +333,14 @@ internal fn OrderList.replay(edit self, step: Step<T>, direction: Direction) {
   for handle in step.leaving(direction) { @arena.hide(handle) }
   for handle in step.returning(direction) { @arena.restore(handle) }
   @size += step.returning(direction).size - step.leaving(direction).size
+}
+
+fn OrderList.value_at(self, slot: Slot) -> edit T {
+  @contents[slot] else panic("a slot that's in use has a value")
+}
+
+inline fn store<T>(edit contents: List<T?>, slot: Slot, take value: T) {
+  if slot < contents.size { contents[slot] = some(value) } else { contents.push(some(value)) }
 }
 
 fn OrderList.slot_of(self, handle: Handle<T>) -> Slot fails StaleHandle {
@@ -363,7 +389,9 @@ pub spec fn OrderList.index_of(self, place: Place<T>) -> Int {
   }
 }
 
-pub spec fn OrderList.value_of(self, handle: Handle<T>) -> T? { @arena.value_of(handle) }
+pub spec fn OrderList.value_of(self, handle: Handle<T>) -> T? {
+  if @arena.has(handle) { @contents[handle.slot()] } else { none }
+}
 
 // How many more items can be inserted.
 pub spec fn OrderList.room(self) -> Int { @arena.room() }
@@ -375,5 +403,7 @@ pub spec fn OrderList.has_expired(self, handle: Handle<T>) -> Bool { @arena.has_
 
 // Every other handle has the value that it had before, if any, and no expired one has come back.
 pub spec fn OrderList.keeps_all_but(self, changed: Handle<T>, before: OrderList<T>) -> Bool {
-  @arena.keeps_all_but(changed, before.arena)
+  @arena.keeps_all_but(changed, before.arena) and every other: Handle<T> {
+    other == changed or identical(@value_of(other), before.value_of(other))
+  }
 }

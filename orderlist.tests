@@ -5,7 +5,8 @@ test "a full list refuses an item and stays as it was" {
   sun = list.insert("sun", :back)
   before = copy list
   expect list.insert("moon", :after(sky)) fails Full {}
-  expect list.arena == before.arena and list.size == 2 and list.handles().list() == [sky, sun]
+  expect list.arena.slot_count == before.arena.slot_count and list.contents == before.contents
+  expect list.size == 2 and list.handles().list() == [sky, sun]
 
   _ = list.remove(sun)
   expect list.last() == sky

@@ -18,7 +18,7 @@ fn Recording.move(edit self, handle: Handle<Text>, place: Place<Text>) {
 fn Recording.remove(edit self, handle: Handle<Text>) {
   can_return = @step.record_removal(handle, @list.anchor_of(handle))
   @list.hide(handle)
-  if not can_return { _ = @list.release(handle) }
+  if not can_return { @list.release(handle) }
 }
 
 fn Recording.replay(edit self, direction: Direction) -> List<Handle<Text>> {
