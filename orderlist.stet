@@ -2,6 +2,8 @@
 //
 // Inserting a value returns a handle, which names that item until it's removed. After that, every
 // call with the handle fails with StaleHandle. A call that fails changes nothing.
+//
+// An UndoList has the same calls as an OrderList, and can also undo and redo.
 
 pub module
 
@@ -9,10 +11,12 @@ import ./arena { Arena }
 import ./chain { Chain }
 import ./ring { Cursor, Slot, head, max_slots }
 import ./step { Direction, Step }
+import ./undolist
 
 pub type Handle<T> = arena.Handle<T>
 pub type StaleHandle = arena.StaleHandle
 pub type Full = arena.Full
+pub type UndoList<T: Copy> = undolist.UndoList<T>
 
 // The most items that a list can hold, which is 2^31 - 1.
 pub const max_size = max_slots - 1

@@ -1,0 +1,67 @@
+// The steps that a list can undo and redo. It decides when a step begins and when one is forgotten,
+// and releases the items that only a forgotten step could have brought back.
+import ./arena { Handle }
+import ./orderlist { OrderList }
+import ./ring { Slot }
+import ./step { Direction, Step }
+
+pub type History<T> {
+  steps: Deque<Step<T>>,  // From the oldest. Those that can be redone come last.
+  pub readonly undo_count: Size,
+  pub readonly is_step_open: Bool,  // Whether the next edit joins the last step.
+}
+
+pub fn History.new() -> History<T> {
+  History { steps: Deque(), undo_count: 0, is_step_open: false }
+}
+
+pub fn History.redo_count(self) -> Size { @steps.size - @undo_count }
+
+pub fn History.end_step(edit self) { @is_step_open = false }
+
+// Begins a step for an edit to join, unless one has begun.
+pub fn History.open_step(edit self, edit list: OrderList<T>) {
+  if @is_step_open { return }
+  while @redo_count() > 0 { @forget_newest(edit list) }
+  @steps.push_back(Step.new())
+  @undo_count += 1
+  @is_step_open = true
+}
+
+pub fn History.record_insert(edit self, handle: Handle<T>, anchor: Slot) {
+  @steps[@undo_count - 1].record_insert(handle, anchor)
+}
+
+pub fn History.record_move(edit self, handle: Handle<T>, old_anchor: Slot, new_anchor: Slot) {
+  @steps[@undo_count - 1].record_move(handle, old_anchor, new_anchor)
+}
+
+// Returns whether a step can bring the item back.
+pub fn History.record_removal(edit self, handle: Handle<T>, anchor: Slot) -> Bool {
+  @steps[@undo_count - 1].record_removal(handle, anchor)
+}
+
+pub fn History.undo(edit self, edit list: OrderList<T>) -> Bool {
+  if @undo_count == 0 { return false }
+  list.replay(@steps[@undo_count - 1], :undo)
+  @undo_count -= 1
+  @is_step_open = false
+  true
+}
+
+pub fn History.redo(edit self, edit list: OrderList<T>) -> Bool {
+  if @redo_count() == 0 { return false }
+  list.replay(@steps[@undo_count], :redo)
+  @undo_count += 1
+  true
+}
+
+// Forgets the step that would be redone last.
+fn History.forget_newest(edit self, edit list: OrderList<T>) {
+  step = @steps.pop_back() else panic("there's a step to redo")
+  release_all(edit list, step.inserted)
+}
+
+fn release_all<T>(edit list: OrderList<T>, handles: Set<Handle<T>>) {
+  for handle in handles { list.release(handle) }
+}

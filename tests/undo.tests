@@ -1,0 +1,123 @@
+// These tests see only what the package's users do.
+import orderlist { Handle, StaleHandle, UndoList }
+
+fn new_list() -> UndoList<Text> { UndoList.new() }
+
+fn walk(list: UndoList<Text>) -> Text { list.values().map(name => copy name).join(" ") }
+
+// How many steps can be undone, and how many redone.
+fn counts(list: UndoList<Text>) -> (Int, Int) { (list.undo_count(), list.redo_count()) }
+
+fn expect_refused(edit list: UndoList<Text>, gone: Handle<Text>) {
+  before = (walk(list), counts(list))
+  expect not list.has(gone) and not list.handles().has(gone)
+  expect list.get(gone) fails StaleHandle {}
+  expect list.next(gone) fails StaleHandle {}
+  expect list.previous(gone) fails StaleHandle {}
+  expect list.is_before(gone, gone) fails StaleHandle {}
+  expect list.compare(gone, gone) fails StaleHandle {}
+  expect list.insert("cloud", :before(gone)) fails StaleHandle {}
+  expect list.move(gone, :front) fails StaleHandle {}
+  if list.first() is some(first) { expect list.move(first, :after(gone)) fails StaleHandle {} }
+  expect list.remove(gone) fails StaleHandle {}
+  expect (walk(list), counts(list)) == before
+}
+
+test "a step is undone and redone whole, under the same handles" {
+  var list = new_list()
+  sky = list.insert("sky", :back)
+  sun = list.insert("sun", :back)
+  cloud = list.insert("cloud", :back)
+  list.end_step()
+  list.move(sun, :front)
+  _ = list.remove(cloud)
+  bird = list.insert("bird", :after(sky))
+  list.end_step()
+  expect walk(list) == "sun sky bird"
+
+  expect list.undo() and walk(list) == "sky sun cloud"
+  expect list.get(cloud) == "cloud" and list.compare(cloud, sun) == :later
+  expect_refused(edit list, bird)
+
+  expect list.redo() and walk(list) == "sun sky bird" and list.get(bird) == "bird"
+  expect_refused(edit list, cloud)
+
+  expect list.undo() and list.undo() and list.is_empty() and list.size == 0
+  expect not list.undo() and counts(list) == (0, 2)
+}
+
+test "an edit forgets what could be redone, and its item gets a handle of its own" {
+  var list = new_list()
+  _ = list.insert("sky", :back)
+  list.end_step()
+  sun = list.insert("sun", :back)
+  expect list.undo_count() == 2 and list.undo()
+  moon = list.insert("moon", :back)
+  expect walk(list) == "sky moon" and list.redo_count() == 0 and not list.redo() and sun != moon
+  expect_refused(edit list, sun)
+
+  expect list.undo() and list.redo() and walk(list) == "sky moon"
+  expect_refused(edit list, sun)
+}
+
+test "a move to where an item is, a refused call and a change in place aren't edits" {
+  var list = new_list()
+  a = list.insert("a", :back)
+  b = list.insert("b", :back)
+  c = list.insert("c", :back)
+  list.end_step()
+  list.move(a, :back)
+  d = list.insert("d", :front)
+  expect list.undo() and walk(list) == "a b c"
+
+  list.move(a, :front)
+  list.move(b, :after(a))
+  list.move(c, :before(c))
+  expect list.insert("e", :after(d)) fails StaleHandle {}
+  list.get(b) = "B"
+  list.end_step()
+  expect counts(list) == (1, 1)
+  expect list.redo() and walk(list) == "d B c a"
+}
+
+test "an item comes back with the value that it had when it last left" {
+  var list = new_list()
+  sun = list.insert("sun", :back)
+  list.end_step()
+  list.get(sun) = "red sun"
+  expect list.remove(sun) == "red sun"
+  expect list.undo() and list.get(sun) == "red sun"
+
+  list.get(sun) = "low sun"
+  expect list.undo() and list.is_empty()
+  expect list.redo() and list.get(sun) == "low sun" and list.first() == sun
+  expect list.redo() and list.is_empty()
+  expect list.undo() and list.get(sun) == "low sun" and list.first() == sun
+}
+
+test "a redo that finds no step doesn't end the one that has begun" {
+  var list = new_list()
+  _ = list.insert("sky", :back)
+  expect not list.redo()
+  _ = list.insert("sun", :back)
+  expect counts(list) == (1, 0)
+}
+
+test "a step whose edits cancel out is still a step" {
+  var list = new_list()
+  _ = list.remove(list.insert("sun", :back))
+  expect list.undo() and list.is_empty() and list.redo() and list.is_empty()
+}
+
+test "a value can be optional or borrowed" {
+  var optionals = UndoList<Int?>.new()
+  nothing = optionals.insert(none, :back)
+  optionals.end_step()
+  expect optionals.remove(nothing) is none
+  expect optionals.undo() and optionals.has(nothing) and optionals.size == 1
+
+  sentence = "blue sky"
+  var words = UndoList<Str>.new()
+  sky = words.insert(sentence[5..], :back)
+  expect words.undo() and words.redo() and words.remove(sky) == "sky"
+}
