@@ -5,14 +5,18 @@ import ./orderlist { OrderList }
 import ./ring { Slot }
 import ./step { Direction, Step }
 
+// The most steps that a history keeps.
+pub type StepLimit = Int where it >= 1
+
 pub type History<T> {
+  pub readonly step_limit: StepLimit,
   steps: Deque<Step<T>>,  // From the oldest. Those that can be redone come last.
   pub readonly undo_count: Size,
   pub readonly is_step_open: Bool,  // Whether the next edit joins the last step.
 }
 
-pub fn History.new() -> History<T> {
-  History { steps: Deque(), undo_count: 0, is_step_open: false }
+pub fn History.new(step_limit: StepLimit) -> History<T> {
+  History { step_limit, steps: Deque(), undo_count: 0, is_step_open: false }
 }
 
 pub fn History.redo_count(self) -> Size { @steps.size - @undo_count }
@@ -23,6 +27,7 @@ pub fn History.end_step(edit self) { @is_step_open = false }
 pub fn History.open_step(edit self, edit list: OrderList<T>) {
   if @is_step_open { return }
   while @redo_count() > 0 { @forget_newest(edit list) }
+  if @undo_count == @step_limit { @forget_oldest(edit list) }
   @steps.push_back(Step.new())
   @undo_count += 1
   @is_step_open = true
@@ -54,6 +59,19 @@ pub fn History.redo(edit self, edit list: OrderList<T>) -> Bool {
   list.replay(@steps[@undo_count], :redo)
   @undo_count += 1
   true
+}
+
+pub fn History.clear(edit self, edit list: OrderList<T>) {
+  @end_step()
+  while @redo_count() > 0 { @forget_newest(edit list) }
+  while @undo_count > 0 { @forget_oldest(edit list) }
+}
+
+// Forgets the step that would be undone last.
+fn History.forget_oldest(edit self, edit list: OrderList<T>) {
+  step = @steps.pop_front() else panic("there's a step to undo")
+  @undo_count -= 1
+  release_all(edit list, step.removed)
 }
 
 // Forgets the step that would be redone last.

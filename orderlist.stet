@@ -9,6 +9,7 @@ pub module
 
 import ./arena { Arena }
 import ./chain { Chain }
+import ./history
 import ./ring { Cursor, Slot, head, max_slots }
 import ./step { Direction, Step }
 import ./undolist
@@ -17,6 +18,7 @@ pub type Handle<T> = arena.Handle<T>
 pub type StaleHandle = arena.StaleHandle
 pub type Full = arena.Full
 pub type UndoList<T: Copy> = undolist.UndoList<T>
+pub type StepLimit = history.StepLimit
 
 // The most items that a list can hold, which is 2^31 - 1.
 pub const max_size = max_slots - 1

@@ -1,6 +1,10 @@
 // It would take tens of gigabytes to fill a real list, so this one has a smaller arena.
+pub fn list_with_room_for(count: Int) -> OrderList<Text> {
+  OrderList { ..OrderList<Text>.new(), arena: Arena.new(count + 1) }
+}
+
 test "a full list refuses an item and stays as it was" {
-  var list = OrderList<Text> { ..OrderList<Text>.new(), arena: Arena.new(3) }
+  var list = list_with_room_for(2)
   sky = list.insert("sky", :back)
   sun = list.insert("sun", :back)
   before = copy list

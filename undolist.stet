@@ -4,14 +4,15 @@
 // and gathers edits until `end_step` or `undo`. While an item is out of the list its handle is
 // refused, and it comes back under the same handle, with the value that it had when it left.
 import ./arena { Full, Handle, StaleHandle }
-import ./history { History }
+import ./history { History, StepLimit }
 import ./orderlist { Handles, Order, OrderList, Place, Values }
 
 // A removal both returns a value and keeps it, so the values have to be ones that can be copied.
 pub type UndoList<T: Copy> { list: OrderList<T>, history: History<T>, pub readonly size: Size }
 
-pub fn UndoList.new() -> UndoList<T> {
-  UndoList { list: OrderList.new(), history: History.new(), size: 0 }
+// An empty list that keeps at most this many steps. To begin one more, it forgets the oldest.
+pub fn UndoList.new(step_limit: StepLimit) -> UndoList<T> {
+  UndoList { list: OrderList.new(), history: History.new(step_limit), size: 0 }
 }
 
 // Adds an item, in amortised logarithmic time. Its handle is one that this list has never returned
@@ -69,6 +70,9 @@ pub fn UndoList.redo(edit self) -> Bool {
   @size = @list.size
   had_step
 }
+
+// Forgets every step, and leaves the items as they are.
+pub fn UndoList.clear_history(edit self) { @history.clear(edit @list) }
 
 // How many steps can be undone, including one that hasn't been ended.
 pub fn UndoList.undo_count(self) -> Size { @history.undo_count }

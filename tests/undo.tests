@@ -1,7 +1,7 @@
 // These tests see only what the package's users do.
-import orderlist { Handle, StaleHandle, UndoList }
+import orderlist { Handle, StaleHandle, StepLimit, UndoList }
 
-fn new_list() -> UndoList<Text> { UndoList.new() }
+fn new_list() -> UndoList<Text> { UndoList.new(100) }
 
 fn walk(list: UndoList<Text>) -> Text { list.values().map(name => copy name).join(" ") }
 
@@ -95,6 +95,50 @@ test "an item comes back with the value that it had when it last left" {
   expect list.undo() and list.get(sun) == "low sun" and list.first() == sun
 }
 
+test "a step beyond the limit forgets the oldest, and clearing forgets them all" {
+  var list = UndoList<Text>.new(2)
+  handles = ["a", "b", "c"].map(name => {
+    list.end_step()
+    list.insert(name, :back)
+  })
+
+  list.end_step()
+  expect list.undo() and list.undo() and not list.undo() and walk(list) == "a"
+  expect list.redo() and list.redo() and walk(list) == "a b c"
+
+  _ = list.remove(handles[1])
+  list.clear_history()
+  expect counts(list) == (0, 0) and not list.undo() and not list.redo() and walk(list) == "a c"
+  expect_refused(edit list, handles[1])
+}
+
+test "a copy has its own history" {
+  var list = new_list()
+  a = list.insert("a", :back)
+  _ = list.insert("b", :back)
+  list.clear_history()
+  x = list.insert("x", :after(a))
+  list.move(x, :front)
+  expect list.remove(x) == "x" and list.remove(a) == "a" and walk(list) == "b"
+  if each(false, true) { list.end_step() }
+
+  var duplicate = copy list
+  expect duplicate.undo() and walk(duplicate) == "a b"
+  expect_refused(edit duplicate, x)
+  expect walk(list) == "b" and counts(list) == (1, 0)
+
+  expect duplicate.redo() and walk(duplicate) == "b"
+  expect_refused(edit duplicate, a)
+  expect_refused(edit duplicate, x)
+}
+
+test "a history keeps at least one step, and may have no real limit" {
+  expect StepLimit.of(0) is none
+  var list = UndoList<Text>.new(each(1, Int.max_value()))
+  _ = list.insert("sky", :back)
+  expect list.undo() and list.redo() and walk(list) == "sky"
+}
+
 test "a redo that finds no step doesn't end the one that has begun" {
   var list = new_list()
   _ = list.insert("sky", :back)
@@ -110,14 +154,14 @@ test "a step whose edits cancel out is still a step" {
 }
 
 test "a value can be optional or borrowed" {
-  var optionals = UndoList<Int?>.new()
+  var optionals = UndoList<Int?>.new(100)
   nothing = optionals.insert(none, :back)
   optionals.end_step()
   expect optionals.remove(nothing) is none
   expect optionals.undo() and optionals.has(nothing) and optionals.size == 1
 
   sentence = "blue sky"
-  var words = UndoList<Str>.new()
+  var words = UndoList<Str>.new(100)
   sky = words.insert(sentence[5..], :back)
   expect words.undo() and words.redo() and words.remove(sky) == "sky"
 }
