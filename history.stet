@@ -11,6 +11,7 @@ pub type StepLimit = Int where it >= 1
 pub type History<T> {
   pub readonly step_limit: StepLimit,
   steps: Deque<Step<T>>,  // From the oldest. Those that can be redone come last.
+  most_steps: Size = 0,   // The most that there have been since spare room was last freed.
   pub readonly undo_count: Size,
   pub readonly is_step_open: Bool,  // Whether the next edit joins the last step.
 }
@@ -28,7 +29,9 @@ pub fn History.open_step(edit self, edit list: OrderList<T>) {
   if @is_step_open { return }
   while @redo_count() > 0 { @forget_newest(edit list) }
   if @undo_count == @step_limit { @forget_oldest(edit list) }
+  @free_spare_room()
   @steps.push_back(Step.new())
+  @most_steps = max(@most_steps, @steps.size)
   @undo_count += 1
   @is_step_open = true
 }
@@ -65,6 +68,14 @@ pub fn History.clear(edit self, edit list: OrderList<T>) {
   @end_step()
   while @redo_count() > 0 { @forget_newest(edit list) }
   while @undo_count > 0 { @forget_oldest(edit list) }
+  @free_spare_room()
+}
+
+// A Deque keeps its room as it empties. This waits until the forgotten steps pay for the copy.
+fn History.free_spare_room(edit self) {
+  if @steps.size >= @most_steps / 2 { return }
+  @steps.shrink_to_fit()
+  @most_steps = @steps.size
 }
 
 // Forgets the step that would be undone last.

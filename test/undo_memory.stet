@@ -1,0 +1,124 @@
+// Holds a history's memory to the edits that it keeps.
+import orderlist { Handle, UndoList }
+import runtime
+import tasks
+
+// The allocator's own overhead, which doesn't grow with the list or its history.
+const slack_bytes = 64 << 10
+
+// These allow for room that has just doubled. README.md has the usual amounts.
+const bytes_per_step = 600
+const bytes_per_edit = 100
+
+const picture_bytes = 4 << 20
+
+// The ways in which an item that's out of the list loses the last step that could bring it back.
+type Loss = same_step | oldest_forgotten | redo_forgotten | undo_cleared | redo_cleared
+
+data TooMuchMemory { after: Text, bytes: Int, allowed: Int }
+data WrongItems {}
+
+fn memory_left() -> Int {
+  runtime.read(:memory_left) else panic("the task has a memory limit")
+}
+
+// The list is used after the reading, since it would otherwise have been freed by then.
+fn check_growth<T: Copy>(list: UndoList<T>, after: Str, left_before: Int, allowed: Int) {
+  bytes = left_before - memory_left()
+  Console.print("{after}: {bytes} bytes more, with {list.size} items")
+  if bytes > allowed + slack_bytes { fail TooMuchMemory { after, bytes, allowed } }
+}
+
+fn first<T: Copy>(list: UndoList<T>) -> Handle<T> {
+  list.first() else panic("the list has an item")
+}
+
+fn numbers_below(size: Int, step_limit: Int) -> UndoList<Int> {
+  var list = UndoList<Int>.new(step_limit)
+  for n in 0..size { _ = list.insert(n, :back) }
+  list.clear_history()
+  list
+}
+
+fn replace_first_with(edit list: UndoList<Int>, n: Int) {
+  _ = list.remove(first(list))
+  _ = list.insert(n, :back)
+  list.end_step()
+}
+
+fn check_turnover() {
+  var list = numbers_below(1000, 100)
+  for n in 1000..11_000 { replace_first_with(edit list, n) }
+  left_before = memory_left()
+  for n in 11_000..5_000_000 { replace_first_with(edit list, n) }
+  check_growth(list, "five million steps", left_before, 0)
+
+  var undone = 0
+  while list.undo() { undone += 1 }
+  if undone != 100 or list.values().map(n => copy n) != List.filled_by(1000, i => 4_998_900 + i) {
+    fail WrongItems {}
+  }
+}
+
+fn check_kept_steps(size: Int, step_count: Int, edits_per_step: Int) {
+  // The items that the steps hold get their room first. test/memory.stet checks how that grows.
+  var list = numbers_below(size + step_count * edits_per_step / 3 + 1, step_count)
+  while list.size > size { _ = list.remove(first(list)) }
+  list.clear_history()
+
+  left_before = memory_left()
+  for n in 1..=step_count * edits_per_step {
+    match n % 3 {
+      0 => _ = list.insert(n, :back)
+      1 => list.move(first(list), :back)
+      else => _ = list.remove(first(list))
+    }
+
+    if n % edits_per_step == 0 { list.end_step() }
+  }
+
+  allowed = step_count * (bytes_per_step + edits_per_step * bytes_per_edit)
+  check_growth(list, "{step_count} steps of {edits_per_step} edits", left_before, allowed)
+}
+
+fn check_forgotten_steps(should_clear: Bool) {
+  var list = numbers_below(10, 1_000_000)
+  left_before = memory_left()
+  for _ in 0..200_000 {
+    list.move(first(list), :back)
+    list.end_step()
+  }
+
+  while list.undo_count() > 10 { _ = list.undo() }
+  if should_clear { list.clear_history() } else { list.move(first(list), :back) }
+  check_growth(list, "forgetting 200,000 steps", left_before, 0)
+}
+
+fn check_released_value(loss: Loss) {
+  var list = UndoList<List<u8>>.new(1)
+  left_before = memory_left()
+  picture = list.insert(List.filled(picture_bytes, u8(1)), :back)
+  if loss != :same_step { list.end_step() }
+  if loss is :redo_forgotten | :redo_cleared { _ = list.undo() } else { _ = list.remove(picture) }
+  list.end_step()
+  match loss {
+    :same_step => {}
+    :oldest_forgotten | :redo_forgotten => _ = list.insert([], :back)
+    :undo_cleared | :redo_cleared => list.clear_history()
+  }
+
+  check_growth(list, "a picture that's gone ({loss})", left_before, 0)
+  if list.has(picture) { fail WrongItems {} }
+}
+
+fn main() {
+  // A task's memory is only counted if it has a limit. This one is far above what's checked.
+  tasks.isolated(limits: tasks.Limits { memory: 4 << 30 }, () => {
+    check_turnover()
+    for size in [1000, 700_000] { check_kept_steps(size, 100, 3) }
+    check_kept_steps(700_000, 70_000, 1)
+    check_kept_steps(700_000, 1, 200_000)
+    for loss in Loss.all { check_released_value(loss) }
+    for should_clear in [false, true] { check_forgotten_steps(should_clear) }
+  })
+}
