@@ -8,7 +8,11 @@ import ./history { History, StepLimit }
 import ./orderlist { Handles, Order, OrderList, Place, Values }
 
 // A removal both returns a value and keeps it, so the values have to be ones that can be copied.
-pub type UndoList<T: Copy> { list: OrderList<T>, history: History<T>, pub readonly size: Size }
+pub type UndoList<T: Copy> {
+  pub readonly list: OrderList<T>,  // The items as they are now, for code that only reads a list.
+  history: History<T>,
+  pub readonly size: Size,
+}
 
 // An empty list that keeps at most this many steps. To begin one more, it forgets the oldest.
 pub fn UndoList.new(step_limit: StepLimit) -> UndoList<T> {

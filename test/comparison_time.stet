@@ -1,7 +1,7 @@
 // Holds a comparison to constant time, by timing it in a tiny list and in a huge one. It repeats a
 // few pairs, so that memory doesn't come into it, and takes the best of many short rounds, so that
 // the machine's load doesn't either.
-import orderlist { Handle, OrderList }
+import orderlist { Handle, OrderList, UndoList }
 
 const small_size = 16
 const large_size = 1 << 20
@@ -11,7 +11,7 @@ const repeats_per_round = 2000
 // This leaves room for labels that share a high part, which take a second look.
 const max_slowdown = 4
 
-type Shape = spread_out | crowded | half_removed
+type Shape = spread_out | crowded | half_removed | undone | redone
 
 // A list, and pairs of its items in which the first comes before the second.
 type Sample { list: OrderList<Int>, pairs: List<(Handle<Int>, Handle<Int>)> }
@@ -19,7 +19,7 @@ type Sample { list: OrderList<Int>, pairs: List<(Handle<Int>, Handle<Int>)> }
 data WrongOrder {}
 data TooSlow { shape: Shape, small: Duration, large: Duration }
 
-fn Sample.new(shape: Shape, size: Int) -> Sample {
+fn edited_list(shape: Shape, size: Int) -> OrderList<Int> {
   var list = OrderList<Int>.new()
   oldest = list.insert(0, :back)
   for n in 1..size {
@@ -29,6 +29,28 @@ fn Sample.new(shape: Shape, size: Int) -> Sample {
   if shape == :half_removed {
     all = list.handles().list()
     for at in 0..size by 2 { _ = list.remove(all[at]) }
+  }
+
+  list
+}
+
+// A list whose items have just been crowded into one spot by an undo or a redo.
+fn replayed_list(shape: Shape, size: Int) -> OrderList<Int> {
+  var undoable = UndoList<Int>.new(2)
+  oldest = undoable.insert(0, :back)
+  for n in 1..size { _ = undoable.insert(n, :after(oldest)) }
+  undoable.end_step()
+  while shape == :undone and undoable.next(oldest) is some(next) { _ = undoable.remove(next) }
+  _ = undoable.undo()
+  if shape == :redone { _ = undoable.redo() }
+  undoable.list
+}
+
+fn Sample.new(shape: Shape, size: Int) -> Sample {
+  list = if shape is :undone | :redone {
+    replayed_list(shape, size)
+  } else {
+    edited_list(shape, size)
   }
 
   // The pairs are near and far apart, at both ends and in the middle.
