@@ -100,7 +100,7 @@ pub fn Arena.add(edit self) -> Handle<T> fails Full {
   claim if fails { identical(self, old self) }
   claim if succeeds {
     result.slot() != head
-      and not (old self).is_in_use(result.slot())
+      and not (old self).is_taken(result.slot())
       and not (old self).has_expired(result)
   }
 
@@ -133,6 +133,7 @@ pub fn Arena.remove(edit self, handle: Handle<T>) fails StaleHandle {
 // Has an item's handle refused, but keeps its slot until it's restored or released.
 pub inline fn Arena.hide(edit self, handle: Handle<T>) {
   proved require @has(handle)
+  claim @is_hidden(handle) and @keeps_all_but(handle, old self) and @holds_same_items(old self)
 
   if @generations.is_empty() { @generations.grow_to(@slot_count, 0) }
   @generations[handle.slot()] += 1
@@ -142,6 +143,7 @@ pub inline fn Arena.hide(edit self, handle: Handle<T>) {
 // Brings a hidden item back under the same handle.
 pub fn Arena.restore(edit self, handle: Handle<T>) {
   proved require @is_hidden(handle)
+  claim @has(handle) and @keeps_all_but(handle, old self) and @holds_same_items(old self)
 
   @generations[handle.slot()] -= 1
   @hidden = proof_only(@hidden.without(handle.slot()))
@@ -150,6 +152,8 @@ pub fn Arena.restore(edit self, handle: Handle<T>) {
 // Takes a hidden item out for good, and frees its slot.
 pub inline fn Arena.release(edit self, handle: Handle<T>) {
   proved require @is_hidden(handle)
+  claim @has_expired(handle) and @keeps_all_but(handle, old self)
+  claim @room() == (old self).room() + Int(not handle.is_last_in_slot())
 
   slot = handle.slot()
   if @generations[slot] != retired { @vacant.push(slot) }
@@ -184,6 +188,8 @@ pub spec fn Arena.is_hidden(self, handle: Handle<T>) -> Bool {
     and @hidden.has(handle.slot())
 }
 
+pub spec fn Arena.holds(self, handle: Handle<T>) -> Bool { @has(handle) or @is_hidden(handle) }
+
 // Whether a handle's slot has moved on to a later generation, for good.
 pub spec fn Arena.has_expired(self, handle: Handle<T>) -> Bool {
   handle.slot() < @generations.size
@@ -191,10 +197,21 @@ pub spec fn Arena.has_expired(self, handle: Handle<T>) -> Bool {
     and not @is_hidden(handle)
 }
 
-// Every other handle names an item just if it did before, and no expired one has come back.
+// Every other item is present or hidden just as it was before, and no expired one has come back.
 pub spec fn Arena.keeps_all_but(self, changed: Handle<T>, before: Arena<T>) -> Bool {
   every other: Handle<T> {
-    (other == changed or @has(other) == before.has(other))
+    (other == changed
+        or (@has(other) == before.has(other) and @is_hidden(other) == before.is_hidden(other)))
       and (@has_expired(other) or not before.has_expired(other))
   }
+}
+
+// No item has been added or released, though some may have been hidden or restored.
+pub spec fn Arena.holds_same_items(self, before: Arena<T>) -> Bool {
+  @slot_count == before.slot_count
+    and @room() == before.room()
+    and (every slot: Slot { @is_taken(slot) == before.is_taken(slot) })
+    and every handle: Handle<T> {
+      @holds(handle) == before.holds(handle) and @has_expired(handle) == before.has_expired(handle)
+    }
 }

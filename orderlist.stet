@@ -100,9 +100,7 @@ pub fn OrderList.insert(edit self, take value: T, place: Place<T>) -> Handle<T>
 
   claim if fails { identical(self, old self) }
   claim if succeeds { @items == (old @items)[..at] + [result] + (old @items)[at..] }
-  claim if succeeds {
-    not (old self).has(result) and not (old self).has_expired(result)
-  }
+  claim if succeeds { not (old self).has_issued(result) }
 
   claim if succeeds { identical(@value_of(result), some(old value)) }
   claim if succeeds {
@@ -320,15 +318,25 @@ internal fn OrderList.hide(edit self, handle: Handle<T>) {
   spec at = (old self).position(handle)
 
   proved require @has(handle)
+  claim @items == (old @items).without(at)
+  claim @is_hidden(handle) and @keeps_all_but(handle, old self) and @holds_same_items(old self)
 
   @chain.unlink(handle.slot())
+  spec others = @items.without(at)
+  prove every i, item in others { @arena.has(item) and item.slot() == @chain.ring.order[i + 1] }
+  prove every item in others { item != handle }
   @arena.hide(handle)
+  prove every item in others { @arena.has(item) }
   @size -= 1
-  @items = proof_only(@items.without(at))
+  @items = proof_only(others)
 }
 
 // Gives up a hidden item for good, and drops its value.
 internal fn OrderList.release(edit self, handle: Handle<T>) {
+  proved require @is_hidden(handle)
+  claim @items == old @items and @has_expired(handle) and @keeps_all_but(handle, old self)
+  claim @room() == (old self).room() + Int(not handle.is_last_in_slot())
+
   @arena.release(handle)
   @contents[handle.slot()] = none
 }
@@ -407,9 +415,28 @@ pub spec fn OrderList.is_full(self) -> Bool { @room() == 0 }
 // Whether a handle is too old to name an item.
 pub spec fn OrderList.has_expired(self, handle: Handle<T>) -> Bool { @arena.has_expired(handle) }
 
-// Every other handle has the value that it had before, if any, and no expired one has come back.
+// Whether an item is out of the list but can come back, as it only can in an UndoList.
+pub spec fn OrderList.is_hidden(self, handle: Handle<T>) -> Bool { @arena.is_hidden(handle) }
+
+// The value of an item that's in the list or hidden.
+pub spec fn OrderList.held_value(self, handle: Handle<T>) -> T? {
+  if @arena.holds(handle) { @contents[handle.slot()] } else { none }
+}
+
+// Whether a handle has been used, so that no insert will return it again.
+pub spec fn OrderList.has_issued(self, handle: Handle<T>) -> Bool {
+  @arena.holds(handle) or @has_expired(handle)
+}
+
+// No item has been added, released or given another value, though some may have left or come back.
+pub spec fn OrderList.holds_same_items(self, before: OrderList<T>) -> Bool {
+  @arena.holds_same_items(before.arena) and identical(@contents, before.contents)
+}
+
+// Every other item is in the list or hidden just as it was before, with the same value, and no
+// expired handle has come back.
 pub spec fn OrderList.keeps_all_but(self, changed: Handle<T>, before: OrderList<T>) -> Bool {
   @arena.keeps_all_but(changed, before.arena) and every other: Handle<T> {
-    other == changed or identical(@value_of(other), before.value_of(other))
+    other == changed or identical(@held_value(other), before.held_value(other))
   }
 }
