@@ -30,18 +30,29 @@ pub fn History.open_step(edit self, edit list: OrderList<T>) {
   while @redo_count() > 0 { @forget_newest(edit list) }
   if @undo_count == @step_limit { @forget_oldest(edit list) }
   @free_spare_room()
-  @steps.push_back(Step.new())
+  @steps.push_back(Step.new(list.items))
   @most_steps = max(@most_steps, @steps.size)
   @undo_count += 1
   @is_step_open = true
 }
 
-pub fn History.record_insert(edit self, handle: Handle<T>, anchor: Slot) {
-  @steps[@undo_count - 1].record_insert(handle, anchor)
+pub fn History.record_insert(
+  edit self,
+  handle: Handle<T>,
+  anchor: Slot,
+  items: ProofOnly<List<Handle<T>>>,
+) {
+  @steps[@undo_count - 1].record_insert(handle, anchor, items)
 }
 
-pub fn History.record_move(edit self, handle: Handle<T>, old_anchor: Slot, new_anchor: Slot) {
-  @steps[@undo_count - 1].record_move(handle, old_anchor, new_anchor)
+pub fn History.record_move(
+  edit self,
+  handle: Handle<T>,
+  old_anchor: Slot,
+  new_anchor: Slot,
+  items: ProofOnly<List<Handle<T>>>,
+) {
+  @steps[@undo_count - 1].record_move(handle, old_anchor, new_anchor, items)
 }
 
 // Returns whether a step can bring the item back.

@@ -11,7 +11,7 @@ import ./arena { Arena }
 import ./chain { Chain }
 import ./history
 import ./ring { Cursor, Slot, head, max_slots }
-import ./step { Direction, Step }
+import ./step { Direction, Step, is_anchored }
 import ./undolist
 
 pub type Handle<T> = arena.Handle<T>
@@ -310,6 +310,9 @@ pub Values<T> is Iterator {
 
 // The slot just before an item's own.
 internal fn OrderList.anchor_of(self, handle: Handle<T>) -> Slot fails StaleHandle {
+  claim succeeds == @has(handle)
+  claim if succeeds { is_anchored(@items, handle, result) }
+
   @chain.ring.previous(@slot_of(handle))
 }
 
@@ -343,9 +346,20 @@ internal fn OrderList.release(edit self, handle: Handle<T>) {
 
 // Undoes a step that led to the list's present order, or redoes one that began with it.
 internal fn OrderList.replay(edit self, step: Step<T>, direction: Direction) {
+  proved require @items == step.outcome(direction.opposite())
+  proved require every handle in step.returning(direction) { @is_hidden(handle) }
+  proved require every handle: Handle<T> {
+    if step.edited.has(handle) { @has_issued(handle) }
+  }
+
+  claim @items == step.outcome(direction) and @holds_same_items(old self)
+  claim terminates
+  claim never panics
+
   step.reorder(edit @chain, direction)
-  for handle in step.leaving(direction) { @arena.hide(handle) }
-  for handle in step.returning(direction) { @arena.restore(handle) }
+  @arena.exchange(step.leaving(direction), step.returning(direction))
+  @items = proof_only(step.outcome(direction))
+  proof pigeonhole_in_range(@chain.ring.order, slot => Int(slot), 0, max_slots)
   @size += step.returning(direction).size - step.leaving(direction).size
 }
 

@@ -1,18 +1,21 @@
 import ./orderlist { OrderList, Place }
 
 // A list, and the step that its edits are recorded in.
-type Recording { list: OrderList<Text> = OrderList.new(), step: Step<Text> = Step.new() }
+type Recording {
+  list: OrderList<Text> = OrderList.new(),
+  step: Step<Text> = Step.new(proof_only([])),
+}
 
 fn Recording.insert(edit self, value: Text, place: Place<Text>) -> Handle<Text> {
   handle = @list.insert(value, place)
-  @step.record_insert(handle, @list.anchor_of(handle))
+  @step.record_insert(handle, @list.anchor_of(handle), @list.items)
   handle
 }
 
 fn Recording.move(edit self, handle: Handle<Text>, place: Place<Text>) {
   old_anchor = @list.anchor_of(handle)
   @list.move(handle, place)
-  @step.record_move(handle, old_anchor, @list.anchor_of(handle))
+  @step.record_move(handle, old_anchor, @list.anchor_of(handle), @list.items)
 }
 
 fn Recording.remove(edit self, handle: Handle<Text>) {

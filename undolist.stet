@@ -26,7 +26,7 @@ pub fn UndoList.insert(edit self, take value: T, place: Place<T>) -> Handle<T>
   handle = @list.insert(value, place)
   anchor = @list.anchor_of(handle)
   @history.open_step(edit @list)
-  @history.record_insert(handle, anchor)
+  @history.record_insert(handle, anchor, @list.items)
   @size = @list.size
   handle
 }
@@ -39,7 +39,7 @@ pub fn UndoList.move(edit self, handle: Handle<T>, place: Place<T>) fails StaleH
   if new_anchor == old_anchor { return }
 
   @history.open_step(edit @list)
-  @history.record_move(handle, old_anchor, new_anchor)
+  @history.record_move(handle, old_anchor, new_anchor, @list.items)
 }
 
 // Removes an item and returns its value, in amortised constant time. The list keeps a copy for as
