@@ -3,7 +3,7 @@
 import ./arena { Handle }
 import ./orderlist { OrderList }
 import ./ring { Slot }
-import ./step { Direction, Step }
+import ./step { Step, is_anchored, lacking }
 
 // The most steps that a history keeps.
 pub type StepLimit = Int where it >= 1
@@ -12,13 +12,55 @@ pub type History<T> {
   pub readonly step_limit: StepLimit,
   steps: Deque<Step<T>>,  // From the oldest. Those that can be redone come last.
   most_steps: Size = 0,   // The most that there have been since spare room was last freed.
-  pub readonly undo_count: Size,
-  pub readonly is_step_open: Bool,  // Whether the next edit joins the last step.
+  pub readonly undo_count: Size = 0,
+  pub readonly is_step_open: Bool = false,  // Whether the next edit joins the last step.
+  // The list's items before the oldest step, and then after each step.
+  pub readonly versions: ProofOnly<List<List<Handle<T>>>> = proof_only([[]]),
+  // The items that are out of the list, and that a step can bring back.
+  pub readonly held: ProofOnly<SpecSet<Handle<T>>> = proof_only(SpecSet<Handle<T>>()),
+  // Every item that has ever been edited.
+  pub readonly edited: ProofOnly<SpecSet<Handle<T>>> = proof_only(SpecSet<Handle<T>>()),
+}
+  claim @undo_count <= @steps.size <= @step_limit
+  claim if @is_step_open { 0 < @undo_count == @steps.size }
+  claim @versions.size == @steps.size + 1
+  claim every i, step in @steps.items() {
+    step.before == @versions[i] and step.after == @versions[i + 1]
+  }
+  claim every step in @steps.items() {
+    every handle: Handle<T> {
+      if step.edited.has(handle) { @edited.has(handle) }
+    }
+  }
+  // The items that are held are just those that some step would bring back.
+  claim every i, step in @steps.items() {
+    every handle: Handle<T> {
+      if brings_back(step, i < @undo_count, handle) { @held.has(handle) }
+    }
+  }
+  claim every handle: Handle<T> {
+    if @held.has(handle) {
+      any i, step in @steps.items() { brings_back(step, i < @undo_count, handle) }
+    }
+  }
+  claim every j in 0..@steps.size {
+    every i in 0..j { can_precede(@steps.items()[i], @steps.items()[j]) }
+  }
+
+spec fn brings_back<T>(step: Step<T>, is_done: Bool, handle: Handle<T>) -> Bool {
+  if is_done { step.removed.has(handle) } else { step.inserted.has(handle) }
 }
 
-pub fn History.new(step_limit: StepLimit) -> History<T> {
-  History { step_limit, steps: Deque(), undo_count: 0, is_step_open: false }
+// An item is inserted once, and then removed once, so no two steps ever hold the same one.
+spec fn can_precede<T>(earlier: Step<T>, later: Step<T>) -> Bool {
+  every handle: Handle<T> {
+    not (earlier.inserted.has(handle) and later.inserted.has(handle))
+      and not (earlier.removed.has(handle) and later.inserted.has(handle))
+      and not (earlier.removed.has(handle) and later.removed.has(handle))
+  }
 }
+
+pub fn History.new(step_limit: StepLimit) -> History<T> { History { step_limit, steps: Deque() } }
 
 pub fn History.redo_count(self) -> Size { @steps.size - @undo_count }
 
@@ -26,23 +68,32 @@ pub fn History.end_step(edit self) { @is_step_open = false }
 
 // Begins a step for an edit to join, unless one has begun.
 pub fn History.open_step(edit self, edit list: OrderList<T>) {
+  proved require @holds_hidden_items_of(list)
+  claim @holds_hidden_items_of(list) and list.keeps_all_but_released(old list)
+  claim @is_step_open and @versions == (old self).past_after_edit() + [(old self).present()]
+  claim @step_limit == old @step_limit and identical(@edited, old @edited)
+
   if @is_step_open { return }
-  while @redo_count() > 0 { @forget_newest(edit list) }
+  @forget_undone(edit list)
   if @undo_count == @step_limit { @forget_oldest(edit list) }
   @free_spare_room()
-  @steps.push_back(Step.new(list.items))
-  @most_steps = max(@most_steps, @steps.size)
-  @undo_count += 1
-  @is_step_open = true
+  @push_step()
 }
 
+// An item's anchor is the slot just before its own, and `items` are the list's after the edit.
 pub fn History.record_insert(
   edit self,
   handle: Handle<T>,
   anchor: Slot,
   items: ProofOnly<List<Handle<T>>>,
 ) {
+  proved require @is_step_open and not @edited.has(handle) and not @held.has(handle)
+  proved require is_anchored(items, handle, anchor) and lacking(items, handle) == @present()
+  claim @extends(old self, handle, items) and identical(@held, old @held)
+
   @steps[@undo_count - 1].record_insert(handle, anchor, items)
+  @versions = proof_only(@versions.with_item_at(@undo_count, items))
+  @edited = proof_only(@edited.with_key(handle))
 }
 
 pub fn History.record_move(
@@ -52,56 +103,209 @@ pub fn History.record_move(
   new_anchor: Slot,
   items: ProofOnly<List<Handle<T>>>,
 ) {
+  proved require @is_step_open and lacking(items, handle) == lacking(@present(), handle)
+  proved require is_anchored(@present(), handle, old_anchor)
+    and is_anchored(items, handle, new_anchor)
+  claim @extends(old self, handle, items) and identical(@held, old @held)
+
   @steps[@undo_count - 1].record_move(handle, old_anchor, new_anchor, items)
+  @versions = proof_only(@versions.with_item_at(@undo_count, items))
+  @edited = proof_only(@edited.with_key(handle))
 }
 
 // Returns whether a step can bring the item back.
 pub fn History.record_removal(edit self, handle: Handle<T>, anchor: Slot) -> Bool {
-  @steps[@undo_count - 1].record_removal(handle, anchor)
+  spec items = lacking((old self).present(), handle)
+
+  proved require @is_step_open and is_anchored(@present(), handle, anchor) and not @held.has(handle)
+  claim @extends(old self, handle, items)
+  claim identical(@held, if result { (old @held).with_key(handle) } else { old @held })
+
+  can_return = @steps[@undo_count - 1].record_removal(handle, anchor)
+  @versions = proof_only(@versions.with_item_at(@undo_count, items))
+  @edited = proof_only(@edited.with_key(handle))
+  @held = proof_only(if can_return { @held.with_key(handle) } else { @held })
+  can_return
 }
 
 pub fn History.undo(edit self, edit list: OrderList<T>) -> Bool {
+  proved require @is_of(list)
+  claim @is_of(list) and list.holds_same_items(old list)
+  claim result == (old @undo_count > 0)
+  claim if result {
+    @undo_count == old @undo_count - 1 and not @is_step_open
+  } else {
+    identical(self, old self) and identical(list, old list)
+  }
+
   if @undo_count == 0 { return false }
-  list.replay(@steps[@undo_count - 1], :undo)
+  step = @steps[@undo_count - 1]
+  list.replay(step, :undo)
+  @held = proof_only(exchanged(@held, step.removed, step.inserted))
   @undo_count -= 1
   @is_step_open = false
   true
 }
 
 pub fn History.redo(edit self, edit list: OrderList<T>) -> Bool {
+  proved require @is_of(list)
+  claim @is_of(list) and list.holds_same_items(old list)
+  claim result == ((old self).redo_count() > 0)
+  claim if result {
+    @undo_count == old @undo_count + 1 and not @is_step_open
+  } else {
+    identical(self, old self) and identical(list, old list)
+  }
+
   if @redo_count() == 0 { return false }
-  list.replay(@steps[@undo_count], :redo)
+  step = @steps[@undo_count]
+  list.replay(step, :redo)
+  @held = proof_only(exchanged(@held, step.inserted, step.removed))
   @undo_count += 1
   true
 }
 
 pub fn History.clear(edit self, edit list: OrderList<T>) {
+  proved require @is_of(list)
+  claim @is_of(list) and list.keeps_all_but_released(old list)
+  claim @versions == [(old self).present()] and @step_limit == old @step_limit
+
   @end_step()
-  while @redo_count() > 0 { @forget_newest(edit list) }
-  while @undo_count > 0 { @forget_oldest(edit list) }
+  @forget_undone(edit list)
+  while @undo_count > 0 {
+    invariant @is_of(list) and list.keeps_all_but_released(old list)
+    invariant not @is_step_open and @redo_count() == 0 and @step_limit == old @step_limit
+    decreases @undo_count
+
+    @forget_oldest(edit list)
+  }
+
   @free_spare_room()
+}
+
+fn History.push_step(edit self) {
+  proved require @redo_count() == 0 and @undo_count < @step_limit
+  claim @is_step_open and @versions == old @versions + [(old self).present()]
+
+  spec present = @present()
+  @steps.push_back(Step.new(proof_only(present)))
+  @most_steps = max(@most_steps, @steps.size)
+  @versions = proof_only(@versions + [present])
+  @undo_count += 1
+  @is_step_open = true
 }
 
 // A Deque keeps its room as it empties. This waits until the forgotten steps pay for the copy.
 fn History.free_spare_room(edit self) {
+  claim @steps.size == old @steps.size
+
   if @steps.size >= @most_steps / 2 { return }
   @steps.shrink_to_fit()
   @most_steps = @steps.size
 }
 
-// Forgets the step that would be undone last.
-fn History.forget_oldest(edit self, edit list: OrderList<T>) {
-  step = @steps.pop_front() else panic("there's a step to undo")
-  @undo_count -= 1
-  release_all(edit list, step.removed)
+// Forgets every step that could be redone.
+fn History.forget_undone(edit self, edit list: OrderList<T>) {
+  proved require @holds_hidden_items_of(list)
+  claim @holds_hidden_items_of(list) and list.keeps_all_but_released(old list)
+  claim @versions == (old @versions)[..@undo_count + 1]
+
+  while @redo_count() > 0 {
+    invariant @holds_hidden_items_of(list) and list.keeps_all_but_released(old list)
+    invariant @versions.is_prefix_of(old @versions)
+    decreases @steps.size
+
+    @forget_newest(edit list)
+  }
 }
 
 // Forgets the step that would be redone last.
 fn History.forget_newest(edit self, edit list: OrderList<T>) {
+  proved require @holds_hidden_items_of(list) and @redo_count() > 0
+  claim @holds_hidden_items_of(list) and list.keeps_all_but_released(old list)
+  claim @versions == (old @versions)[..old @steps.size]
+
   step = @steps.pop_back() else panic("there's a step to redo")
   release_all(edit list, step.inserted)
+  @versions = proof_only(@versions[..@steps.size + 1])
+  @held = proof_only(@held.filter(handle => not step.inserted.has(handle)))
+}
+
+// Forgets the step that would be undone last.
+fn History.forget_oldest(edit self, edit list: OrderList<T>) {
+  proved require @holds_hidden_items_of(list) and @undo_count > 0 and not @is_step_open
+  claim @holds_hidden_items_of(list) and list.keeps_all_but_released(old list)
+  claim @versions == (old @versions)[1..] and @undo_count == old @undo_count - 1
+
+  step = @steps.pop_front() else panic("there's a step to undo")
+  @undo_count -= 1
+  release_all(edit list, step.removed)
+  @versions = proof_only(@versions[1..])
+  @held = proof_only(@held.filter(handle => not step.removed.has(handle)))
 }
 
 fn release_all<T>(edit list: OrderList<T>, handles: Set<Handle<T>>) {
-  for handle in handles { list.release(handle) }
+  proved require every handle in handles { list.is_hidden(handle) }
+  claim list.keeps_all_but_released(old list)
+  claim every other: Handle<T> {
+    list.is_hidden(other) == ((old list).is_hidden(other) and not handles.has(other))
+  }
+
+  for handle in handles {
+    invariant list.keeps_all_but_released(old list)
+    invariant every other: Handle<T> {
+      list.is_hidden(other)
+        == ((old list).is_hidden(other) and (_rest.has(other) or not handles.has(other)))
+    }
+
+    list.release(handle)
+  }
+}
+
+// The claims above are written in terms of these definitions, which are never compiled.
+
+// The list's items as the history last saw them.
+pub spec fn History.present(self) -> [Handle<T>] { @versions[@undo_count] }
+
+// The versions that can be gone back to once there has been another edit.
+pub spec fn History.past_after_edit(self) -> [List<Handle<T>>] {
+  if @is_step_open {
+    @versions[..@undo_count]
+  } else {
+    @versions[Int(@undo_count == @step_limit)..@undo_count + 1]
+  }
+}
+
+// Whether this is a list's own history, and is up to date.
+pub spec fn History.is_of(self, list: OrderList<T>) -> Bool {
+  @present() == list.items and @holds_hidden_items_of(list) and every handle: Handle<T> {
+    if @edited.has(handle) { list.has_issued(handle) }
+  }
+}
+
+pub spec fn History.holds_hidden_items_of(self, list: OrderList<T>) -> Bool {
+  every handle: Handle<T> { @held.has(handle) == list.is_hidden(handle) }
+}
+
+// Whether the open step has gained one edit, to this item, which left the list with these items.
+pub spec fn History.extends(
+  self,
+  earlier: History<T>,
+  handle: Handle<T>,
+  items: [Handle<T>],
+) -> Bool {
+  @versions == earlier.versions.with_item_at(earlier.undo_count, items)
+    and identical(@edited, earlier.edited.with_key(handle))
+}
+
+spec fn exchanged<T>(
+  held: SpecSet<Handle<T>>,
+  returning: Set<Handle<T>>,
+  leaving: Set<Handle<T>>,
+) -> SpecSet<Handle<T>> {
+  claim every handle: Handle<T> {
+    result.has(handle) == (leaving.has(handle) or (held.has(handle) and not returning.has(handle)))
+  }
+
+  held.difference(SpecSet.of(returning.keys())).union(SpecSet.of(leaving.keys()))
 }

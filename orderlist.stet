@@ -454,3 +454,17 @@ pub spec fn OrderList.keeps_all_but(self, changed: Handle<T>, before: OrderList<
     other == changed or identical(@held_value(other), before.held_value(other))
   }
 }
+
+// Nothing has changed, except that hidden items may have been released, and their handles expired.
+pub spec fn OrderList.keeps_all_but_released(self, before: OrderList<T>) -> Bool {
+  @items == before.items and @room() >= before.room() and every handle: Handle<T> {
+    if @has_expired(handle) {
+      before.has_expired(handle) or before.is_hidden(handle)
+    } else {
+      not before.has_expired(handle)
+        and @arena.has(handle) == before.arena.has(handle)
+        and @is_hidden(handle) == before.is_hidden(handle)
+        and identical(@held_value(handle), before.held_value(handle))
+    }
+  }
+}
