@@ -455,16 +455,21 @@ pub spec fn OrderList.keeps_all_but(self, changed: Handle<T>, before: OrderList<
   }
 }
 
-// Nothing has changed, except that hidden items may have been released, and their handles expired.
-pub spec fn OrderList.keeps_all_but_released(self, before: OrderList<T>) -> Bool {
-  @items == before.items and @room() >= before.room() and every handle: Handle<T> {
-    if @has_expired(handle) {
-      before.has_expired(handle) or before.is_hidden(handle)
-    } else {
-      not before.has_expired(handle)
-        and @arena.has(handle) == before.arena.has(handle)
-        and @is_hidden(handle) == before.is_hidden(handle)
-        and identical(@held_value(handle), before.held_value(handle))
-    }
+// An item is just as it was before, unless it was hidden and its handle has now expired.
+pub spec fn OrderList.keeps_or_releases(self, handle: Handle<T>, before: OrderList<T>) -> Bool {
+  if @has_expired(handle) {
+    before.has_expired(handle) or before.is_hidden(handle)
+  } else {
+    not before.has_expired(handle)
+      and @arena.has(handle) == before.arena.has(handle)
+      and @is_hidden(handle) == before.is_hidden(handle)
+      and identical(@held_value(handle), before.held_value(handle))
   }
+}
+
+// Nothing has changed, except that hidden items may have been released.
+pub spec fn OrderList.keeps_all_but_released(self, before: OrderList<T>) -> Bool {
+  @items == before.items
+    and @room() >= before.room()
+    and every handle: Handle<T> { @keeps_or_releases(handle, before) }
 }
