@@ -1,6 +1,6 @@
 // Rules about several calls, written as functions that make those calls as a user would. This file
 // is only here for its proofs, and the package's users can't import it.
-import ./orderlist { Handle, Order, OrderList, Place }
+import ./orderlist { Handle, Order, OrderList, Place, UndoList }
 
 // A walk from the front meets every item, and comparing two agrees with where it met them.
 pub fn walk(list: OrderList<Text>) -> List<Handle<Text>> {
@@ -215,4 +215,101 @@ pub fn write_value(edit list: OrderList<Text>, handle: Handle<Text>, value: Text
   claim never panics
 
   list.get(handle) = value
+}
+
+// The rest are about a list that keeps a history.
+
+fn attempt_undoable(edit list: UndoList<Text>, change: Change) {
+  match change {
+    :insert(value, place) => _ = list.insert(value, place) catch _ { return }
+    :move(handle, place) => list.move(handle, place) catch _ { return }
+    :remove(handle) => _ = list.remove(handle) catch _ { return }
+    :overwrite(handle, value) => { list.get(handle) = value } catch _ { return }
+  }
+}
+
+// Makes some changes in a step of their own, which only begins if one of them is an edit.
+fn make_step(edit list: UndoList<Text>, changes: [Change]) {
+  claim start_of_step(list) == (old list).list.items
+
+  list.end_step()
+  for change in changes {
+    invariant start_of_step(list) == (old list).list.items
+
+    attempt_undoable(edit list, change)
+  }
+}
+
+spec fn start_of_step(list: UndoList<Text>) -> [Handle<Text>] {
+  list.versions()[list.undo_count() - Int(list.is_step_open())]
+}
+
+// Whatever a step did, undoing it gives the items that came before, and redoing it those after.
+pub fn change_then_undo(
+  edit list: UndoList<Text>,
+  changes: [Change],
+) -> (UndoList<Text>, UndoList<Text>) {
+  claim if list.is_step_open() {
+    result.0.list.items == (old list).list.items and result.1.list.items == list.list.items
+  }
+
+  make_step(edit list, changes)
+  var undone = copy list
+  _ = undone.undo()
+  var redone = copy undone
+  _ = redone.redo()
+  (undone, redone)
+}
+
+pub type Action = change(Change) | end_step | undo | redo | clear_history
+
+fn act(edit list: UndoList<Text>, action: Action) {
+  match action {
+    :change(change) => attempt_undoable(edit list, change)
+    :end_step => list.end_step()
+    :undo => _ = list.undo()
+    :redo => _ = list.redo()
+    :clear_history => list.clear_history()
+  }
+}
+
+// Whatever is removed, undone, redone or forgotten, a handle finds its own value or is refused.
+pub fn insert_then_act(
+  edit list: UndoList<Text>,
+  value: Text,
+  place: Place<Text>,
+  actions: [Action],
+) -> Text {
+  claim if succeeds { result == value }
+
+  handle = list.insert(value, place)
+  for action in actions {
+    invariant list.list.has_expired(handle) or list.list.held_value(handle) == some(value)
+
+    if action is :change(:overwrite(other, _)) and other == handle { continue }
+    act(edit list, action)
+  }
+
+  list.get(handle)
+}
+
+// After any of those, comparing two items agrees with where a walk meets them.
+pub fn act_then_compare(
+  edit list: UndoList<Text>,
+  action: Action,
+  i: Size,
+  j: Size,
+) -> (Bool, Order)? {
+  claim succeeds and (result is not none) == (i < list.size and j < list.size)
+  claim if succeeds and result is some((is_before, order)) {
+    is_before == (i < j) and order == if i < j { :earlier } else if i == j { :same } else { :later }
+  }
+
+  act(edit list, action)
+  var met = List<Handle<Text>>()
+  for handle in list.handles() { met.push(handle) }
+  prove met == list.list.items
+  a = try met.get(i)
+  b = try met.get(j)
+  (list.is_before(a, b), list.compare(a, b))
 }
