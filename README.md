@@ -1,5 +1,5 @@
 # orderlist
-A list that tells which of two items comes first without walking between them. It holds values of any type, and returns a handle for each, which you pass back to insert beside that item, move it, remove it or compare it with another. It suits the stacking order of a drawing's shapes, or a build's tasks in dependency order.
+A list that tells which of two items comes first without walking between them. It holds values of any type, and returns a handle for each, which you pass back to insert beside that item, move it, remove it or compare it with another. It suits the stacking order of a drawing's shapes, or a build's tasks in dependency order. It can keep its own history, to undo and redo.
 
 Add it to your program with `stet add PATH/TO/THIS/FOLDER local/orderlist`, and then:
 
@@ -40,16 +40,53 @@ A *place* is `:front`, `:back`, `:before(handle)` or `:after(handle)`.
 | `size`, `is_empty()` | Count the items | constant |
 
 - Given the handle of a removed item, `has` returns false, and every other call fails with `StaleHandle` and changes nothing.
-- A handle takes eight bytes, and can be copied, compared with `==` and used as a Map's key. **Use it only with the list that it came from,** or a later copy of that list. In any other, it may name an unrelated item, and the call isn't refused. That includes an earlier copy, so if you undo by going back to one, drop the handles that were made since.
+- A handle takes eight bytes, and can be copied, compared with `==` and used as a Map's key. **Use it only with the list that it came from,** or a later copy of that list. In any other, it may name an unrelated item, and the call isn't refused. That includes an earlier copy, so to undo, keep a history (see Undo and redo) and don't go back to a copy.
 - A list holds up to `max_size` items, which is 2^31 - 1. Beyond that, `insert` fails with `Full`.
 - An insert that's refused drops the value that it was given. To keep a value that can't be copied, ask `has` of the neighbour first.
 - An item takes 14 bytes besides its optional value, or 18 once any item has been removed. The first `remove` adds those four bytes to every item, so that one call takes time in proportion to the list. A removed item's memory is reused, but the list never shrinks.
 - A list's room doubles as it grows, so it asks for up to twice the memory that its items need.
 
+## Undo and redo
+An `UndoList` has all of those calls, and keeps a history of as many steps as you say, which is at least one. Its values have to be ones that can be copied. An `OrderList` keeps no history, and pays nothing for it.
+
+```stet
+import local/orderlist { UndoList }
+
+fn main() {
+  var shapes = UndoList<Text>.new(100)
+  sun = shapes.insert("sun", :back)
+  shapes.end_step()
+
+  _ = shapes.remove(sun)
+  moon = shapes.insert("moon", :back)
+  _ = shapes.undo()
+  Console.print("{shapes.get(sun)} {shapes.has(moon)}")  // sun false
+}
+```
+
+An *edit* is an insert, a removal, or a move that changes the order. A refused call isn't one, and nor is changing a value in place. A *step* begins with an edit, and gathers edits until you end it or undo.
+
+| Call | What it does | Time |
+|-|-|-|
+| `end_step()` | Ends the step that has begun, if any | constant |
+| `undo()` | Takes back the latest step that isn't undone, ended or not, and says whether there was one | amortised log n for each edit |
+| `redo()` | Repeats the step most recently undone, and says whether there was one | amortised log n for each edit |
+| `undo_count()`, `redo_count()` | Count the steps that can be undone, and redone | constant |
+| `clear_history()` | Forgets every step, and leaves the items as they are | amortised constant |
+| `list` | The items as a read-only `OrderList`, to pass to code that takes one | constant |
+
+- An edit forgets every step that could have been redone. If it begins a step beyond your limit, the oldest is forgotten too. Forgetting a step takes time in proportion to its edits, which those edits pay for.
+- While an item is out of the list, its handle is refused. It comes back under that handle, with the value that it had when it last left. Items that stay keep their present values.
+- An item that's out keeps its value, and counts toward `max_size`, until no kept step can bring it back. So `remove` returns a copy of the value, unless the item was inserted in the same step, and undo and redo never fail for lack of room.
+- A kept step takes about 300 bytes, and each of its edits about 50 more, besides the items that it can bring back. Undoing an insert counts as a removal, so it may be the call that adds four bytes to every item.
+- A copy of a list has its own copy of the history.
+
 ## How it works
 Items carry rising 48-bit labels. A comparison reads the top 16 bits of each, and the rest only if those are equal (labels.stet). A new item takes a label between its neighbours', leaving most of the gap free if it continues a run. When there's none left, the smallest surrounding block of 8^k labels that has at most about n^(k/16) items is relabelled evenly, where n is the most items that the list has held. That comes to at most about 4 log2(n) labels for each insert or move on average, though one call can relabel the whole list. chain.stet has the argument.
 
-Each item links to the one before it and the second one after it, so a walk loads two items at a time (ring.stet). A handle is a slot and that slot's generation, which never repeats (arena.stet).
+Each item links to the one before it and the second one after it, so a walk loads two items at a time (ring.stet). A handle is a slot and that slot's generation, which no other item ever has (arena.stet).
+
+An item that can come back is hidden, and keeps its slot and its value. A step records each link and unlink, to repeat them in either direction, and which items it added and removed overall (step.stet). When a step is forgotten, the items that it would have brought back are released (history.stet).
 
 ## Speed
 Build a benchmark with `stet build bench/drawing.stet -o tmp/drawing`, and run it. These times are from one shared machine, where they vary up to twofold with its load. On another, the builds took 12 to 17 s, and a move to a random place 400 ns.
@@ -60,10 +97,13 @@ Build a benchmark with `stet build bench/drawing.stet -o tmp/drawing`, and run i
 | bench/build.stet | Ten builds of 2,000,000 tasks, with comparisons | 2.5 to 4.9 s | 110 MB |
 | test/scale.stet | An insert or a move among a million items, depending on where they go | 10 to 200 ns | |
 | test/scale.stet | A comparison of two random items among those | 8 to 20 ns | |
+| test/undo_scale.stet | Undoing or redoing a step of 500,000 moves among a million items | 4 to 20 ms | |
+| test/undo_scale.stet | A move and its undo among those | 70 ns | |
 
 To walk a whole list, `values()` and `handles()` are faster than calling `next`.
 
 ## What's proved
+Of an `OrderList`:
 - A walk by `first` and `next` meets every item once, and comparing two items agrees with their positions in it. `last`, `previous` and `handles` follow the same order, `values` gives each item's value in that order, and `size` and `is_empty` count the same items.
 - An item goes exactly where it's inserted or moved, and all the others keep their order.
 - A handle finds its value through any inserts, moves, relabellings and changes to other items. Writing through `get` changes that value and nothing else.
@@ -71,7 +111,16 @@ To walk a whole list, `values()` and `handles()` are faster than calling `next`.
 - `insert` fails with `Full` exactly when there's no room. A new list has room for `max_size` items, an insert takes one item's room, and a removal gives it back, unless 2^31 - 1 items have had that room in turn. A removed item's slot is reused before a new one is made.
 - `insert`, `move` and the comparisons always finish. They, `remove`, `get` and the steps of a walk never panic.
 
+Of an `UndoList`:
+- `insert`, `move` and `remove` give the same order and values as an `OrderList`'s, are refused in the same cases, and change nothing if they are.
+- Undoing a step gives exactly the handles that the list had before it, in the same order, and redoing gives those that it had after it. Each returns false just when there's no such step, and then changes nothing. Neither changes any item's value, whether it stays, leaves or comes back. They always finish, and never fail or panic.
+- Whatever is removed, undone, redone or forgotten, a handle finds its own item's value or is refused, and no insert returns a handle that the list has returned before.
+- After any call, comparing two items agrees with a walk by `handles`.
+- An edit joins the step that has begun, or begins one and forgets just the steps that could be redone, and the oldest if it's at the limit. A move that leaves the order alone leaves the history alone. Clearing forgets every step, and keeps the items and their values.
+- The list keeps the value of an item that's out just while a kept step can bring that item back.
+
 Where the proofs stop:
+- They don't rule out a panic in an `UndoList`'s edits or in `clear_history`. A step could outgrow the collections that record it.
 - They set no limit on a call's time.
 - They assume that memory doesn't run out.
 - Each call is proved only for the types of value that this package's own programs give it, such as Int and Text. To have it proved for yours, put a claim on your own function that makes the call. proved.stet has the proofs that span several calls.
@@ -79,9 +128,12 @@ Where the proofs stop:
 - They say nothing about a handle that's used with the wrong list, except that it's refused or names one of that list's items.
 
 ## What's only tested
-- That a comparison takes constant time. test/comparison_time.stet fails if one takes over four times as long among a million items as among 16, whether they're spread out, crowded or half removed. The other calls that the table calls constant aren't timed.
+- That a comparison takes constant time. test/comparison_time.stet fails if one takes over four times as long among a million items as among 16, whether they're spread out, crowded, half removed or just put back by an undo or a redo. The other calls that the table calls constant aren't timed.
 - That inserts and moves write only a logarithmic number of labels on average. chain.stet argues for it, and proves only its premise, that a block's limit at most quadruples from one level to the next. The list counts each label as it writes it, and test/relabelling.sh holds the average so far to about 4 log2(n) + 3 labels a call, under nine ways of crowding one spot or one end. It does so on lists of up to 2^22 items, and on one that has shrunk from that size, where n is its size now. Other tests count them for runs. The labels that are only read, in the search for a block, aren't counted.
 - That a list asks for at most twice the memory that its items have needed. test/memory.stet checks that after every insert and removal, on lists of up to 2^22 items.
+- That undo and redo take amortised logarithmic time. They place each item with the code that a move uses, but their labels aren't counted. test/undo_scale.stet only limits the time of some large cases.
+- That a history's memory goes by the edits that it keeps, and that a released item's room is reused. test/undo_memory.stet checks that over five million steps, on short and long lists, and for each way of forgetting a step.
+- That changing a value in place isn't an edit, and that an `UndoList`'s other ways of reading match an `OrderList`'s. tests/undo_model.tests runs those and every other call of an `UndoList` against a list that saves its whole order for each step.
 - Values of other types. Generated steps also run every call against a plain list, and test/loads.stet checks the answers of both benchmarks on lists of their full size.
 
-The times under Speed are measured by hand, and no test limits them. If you change how labels are compared, run bench/drawing.stet and check that its two times still agree.
+The times under Speed are measured by hand, and no test holds the code to them. If you change how labels are compared, run bench/drawing.stet and check that its two times still agree.
