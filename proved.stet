@@ -293,19 +293,13 @@ pub fn insert_then_act(
   list.get(handle)
 }
 
-// After any of those, comparing two items agrees with where a walk meets them.
-pub fn act_then_compare(
-  edit list: UndoList<Text>,
-  action: Action,
-  i: Size,
-  j: Size,
-) -> (Bool, Order)? {
+// Whatever a list has been through, comparing two items agrees with where a walk meets them.
+pub fn compare_undoable(list: UndoList<Text>, i: Size, j: Size) -> (Bool, Order)? {
   claim succeeds and (result is not none) == (i < list.size and j < list.size)
   claim if succeeds and result is some((is_before, order)) {
     is_before == (i < j) and order == if i < j { :earlier } else if i == j { :same } else { :later }
   }
 
-  act(edit list, action)
   var met = List<Handle<Text>>()
   for handle in list.handles() { met.push(handle) }
   prove met == list.list.items
