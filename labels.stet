@@ -39,6 +39,7 @@ pub inline fn Labels.is_lower(self, a: Slot, b: Slot) -> Bool {
   // arithmetic. That costs bench/drawing.stet a wrong guess on every other comparison.
   var left = u32(@highs[a]), right = u32(@highs[b])
   while left == right and a != b {
+    // Once the two parts differ, they compare as the whole labels do.
     invariant if left == right {
       @highs[a] == @highs[b]
     } else {
