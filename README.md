@@ -112,7 +112,7 @@ Of an `OrderList`:
 - `insert`, `move` and the comparisons always finish. They, `remove`, `get` and the steps of a walk never panic.
 
 Of an `UndoList`:
-- `insert`, `move` and `remove` give the same order and values as an `OrderList`'s, are refused in the same cases, and change nothing if they are.
+- `insert`, `move` and `remove` give the same order and values as an `OrderList`'s, are refused in the same cases, and change nothing if they are. They and `clear_history` never panic.
 - Undoing a step gives exactly the handles that the list had before it, in the same order, and redoing gives those that it had after it. Each returns false just when there's no such step, and then changes nothing. Neither changes any item's value, whether it stays, leaves or comes back. They always finish, and never fail or panic.
 - Whatever is removed, undone, redone or forgotten, a handle finds its own item's value or is refused, and no insert returns a handle that the list has returned before.
 - After any call, comparing two items agrees with a walk by `handles`.
@@ -120,7 +120,6 @@ Of an `UndoList`:
 - The list keeps the value of an item that's out just while a kept step can bring that item back.
 
 Where the proofs stop:
-- They don't rule out a panic in an `UndoList`'s edits or in `clear_history`. A step could outgrow the collections that record it.
 - They set no limit on a call's time.
 - They assume that memory doesn't run out.
 - Each call is proved only for the types of value that this package's own programs give it, such as Int and Text. To have it proved for yours, put a claim on your own function that makes the call. proved.stet has the proofs that span several calls.

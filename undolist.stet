@@ -51,6 +51,8 @@ pub fn UndoList.insert(edit self, take value: T, place: Place<T>) -> Handle<T>
     @has_recorded_edit(old self) and @keeps_all_but(result, old self)
   }
 
+  claim never panics
+
   handle = @list.insert(value, place)
   anchor = @list.anchor_of(handle)
   prove @list.items[at] == handle
@@ -82,6 +84,7 @@ pub fn UndoList.move(edit self, handle: Handle<T>, place: Place<T>) fails StaleH
   }
 
   claim every item: Handle<T> { @list.keeps_or_releases(item, before) }
+  claim never panics
 
   old_anchor = @list.anchor_of(handle)
   @list.move(handle, place)
@@ -116,6 +119,8 @@ pub fn UndoList.remove(edit self, handle: Handle<T>) -> T fails StaleHandle {
   claim if succeeds {
     @has_recorded_edit(old self) and @keeps_all_but(handle, old self)
   }
+
+  claim never panics
 
   anchor = @list.anchor_of(handle)
   @history.open_step(edit @list)
@@ -181,6 +186,7 @@ pub fn UndoList.clear_history(edit self) {
   claim @undo_count() == 0 and @redo_count() == 0 and not @is_step_open()
   claim @list.keeps_all_but_released(old @list) and @step_limit() == (old self).step_limit()
   claim every handle: Handle<T> { not @list.is_hidden(handle) }
+  claim never panics
 
   @history.clear(edit @list)
 }
