@@ -1,36 +1,43 @@
 # Notes
 
 ## Open questions
-- **Should a full list take an insert that would free room by forgetting steps?** An edit forgets
-  the steps that could be redone, and perhaps the oldest, and those may hold items. The ticket says
-  that such items count toward the capacity until then, and that a refused call isn't an edit. So
-  the insert fails with `Full` and forgets nothing, and clearing the history frees the room.
+- **May a list that's started afresh again and again wear out?** The ticket doesn't mention old
+  handles, so rules 3 and 4 still hold for them. But a handle has eight bytes, and a list that has
+  given its memory back can't remember exactly which ones it has used, so it skips some. If it never
+  holds more than n items, it keeps its whole capacity for at least about 2^61 / n calls, which is
+  10^12 for two million items. After that it may lose capacity, until every insert fails with
+  `Full`. It never reuses a handle or keeps its memory instead. A wider handle would avoid this.
 
 ## Rules that must always hold
 1. Comparing two items gives the order in which I meet them when I walk the list from the front,
    after any undo or redo too.
 2. An item goes exactly where I insert or move it, and no other item changes its place.
 3. My handle names the same item, with the same value, through every move and relabelling.
-   Whatever I undo, redo or forget, it never names any other item of its list.
+   Whatever I undo, redo or forget, and however often I start afresh, it never names any other item
+   of its list.
 4. While an item is out of the list, every call with its handle is refused. That's for good, unless
    a step that the list's history keeps can bring the item back.
 5. A call that's refused changes nothing.
 6. Comparing takes constant time, however long the list is, and after any undo or redo.
 7. Inserting and moving take amortised logarithmic time, wherever I choose to put the items. So do
    undo and redo, for each edit in the step.
-8. A list asks for no more than about twice the memory that its items have needed. A history adds
-   memory for the edits that it keeps, and none for the list's length or for forgotten steps.
+8. A list asks for no more than about twice the memory that its items have needed since it was new
+   or last started afresh. A history adds memory for the edits that it keeps, and none for the
+   list's length or for forgotten steps.
 9. Undoing a step gives exactly the items, order and handles that the list had before it, and
    redoing gives those that it had after it. Neither fails for lack of room.
 10. An item comes back with the value that it had when it last left, and items that stay keep their
     present values.
 11. Once no kept step can bring an item back, its value is released and its room can be reused.
+12. A list that I start afresh has no items, and nothing to undo or redo.
+13. The memory that it then needs doesn't depend on how large it was before.
 
 ## Other rules
 - An insert beside a removed item fails with `StaleHandle` even if the list is also full.
-- A slot that has held 2^31 - 1 items in turn is never used again, so that no old handle comes back
-  to life. Each such slot lowers the list's capacity by one. An item that comes back by an undo or
-  a redo doesn't count again.
+- A slot that has held 2^31 - 1 items in turn isn't used again, so that no old handle comes back to
+  life. Each such slot lowers the list's capacity by one, until the list is started afresh. From
+  then on, a slot lasts for at least 2^30 items. An item that comes back by an undo or a redo
+  doesn't count again.
 - A step whose edits cancel out, such as a move there and back, is still a step.
 - A redo that finds no step changes nothing, so it doesn't end the step that has begun.
 - Clearing the history forgets the step that has begun too, so the next edit begins a new one.

@@ -78,6 +78,7 @@ An *edit* is an insert, a removal, or a move that changes the order. A refused c
 - An edit forgets every step that could have been redone. If it begins a step beyond your limit, the oldest is forgotten too. Forgetting a step takes time in proportion to its edits, which those edits pay for.
 - While an item is out of the list, its handle is refused. It comes back under that handle, with the value that it had when it last left. Items that stay keep their present values.
 - An item that's out keeps its value, and counts toward `max_size`, until no kept step can bring it back. So `remove` returns a copy of the value, unless the item was inserted in the same step, and undo and redo never fail for lack of room.
+- A full list refuses an insert and forgets nothing, even if forgetting steps would have made room. `clear_history` frees that room.
 - A kept step takes about 300 bytes, and each of its edits about 50 more, besides the items that it can bring back. Undoing an insert counts as a removal, so it may be the call that adds four bytes to every item.
 - A copy of a list has its own copy of the history.
 
