@@ -4,29 +4,30 @@ import ./ring { Slot, head, max_slots }
 
 // Each slot has a generation, which goes up when an item is taken out and when the next is put in.
 // So it's even while the slot is in use, and never comes back to that of an old handle. A slot that
-// reaches this one has held 2^31 - 1 items, and is never used again.
+// reaches this one, less the floor, has held up to 2^31 - 1 items, and isn't used again.
 //
 // An item can also be hidden, which raises the generation but doesn't make its slot vacant. No
 // other can take that slot meanwhile, so it's safe to lower the generation again to restore it.
 const retired: u32 = 0xffff_fffd
 
-// A handle's slot is the low half of its bits, and its generation is the high half.
+// A handle counts its slot from the arena's origin, which gives its address, and its generation
+// from the arena's floor. So raising either gives the same slots other handles.
+pub type Address = u32
+
+const address_count = 1 << 32
+
+// A handle's address is the low half of its bits, and its generation is the high half.
 const per_generation: u64 = 1 << 32
 
 // Names one item of a list. It takes eight bytes, and can be copied, compared with == and used as a
 // Map's key. Use it only with the list that it came from.
-pub type Handle<T> { bits: u64 }
-  where 0 < bits % per_generation < u64(max_slots) and bits / per_generation % 2 == 0
+pub type Handle<T> { bits: u64 } where 0 < bits % per_generation and bits / per_generation % 2 == 0
 
 Handle is Equal
 
-internal fn Handle.slot(self) -> Slot { u32(@bits % per_generation) }
+internal fn Handle.address(self) -> Address { u32(@bits % per_generation) }
 
-fn Handle.generation(self) -> u32 { u32(@bits / per_generation) }
-
-fn handle_of<T>(slot: Slot, generation: u32) -> Handle<T> {
-  Handle { bits: u64(generation) * per_generation + slot }
-}
+spec fn Handle.generation(self) -> u32 { u32(@bits / per_generation) }
 
 // The item that a handle named is out of the list.
 pub data StaleHandle {}
@@ -46,20 +47,27 @@ Full is Shown {
 // checking a handle has nothing to load.
 pub type Arena<T> {
   slot_limit: Int where 1 <= it <= max_slots,
-  pub readonly slot_count: Size,  // How many slots have been made, including the head's.
+  // How many slots have been made, including the head's.
+  pub readonly slot_count: Int where 1 <= it <= max_slots,
+  base: u64 = 0,  // The origin is its low half, and the floor its high half.
   generations: List<u32>,
   vacant: List<Slot>,
   hidden: ProofOnly<SpecSet<Slot>> = proof_only(SpecSet<Slot>()),
 } where generations.size <= slot_count
-  claim 1 <= @slot_count <= @slot_limit
-  claim @generations.is_empty() or @generations.size == @slot_count
-  claim every generation in @generations { generation <= retired }
+  claim 1 <= @slot_count <= @slot_limit <= address_count - @origin()
+  claim @floor() % 2 == 0 and @floor() < retired
+  claim @generations.is_empty() or (@generations.size == @slot_count and @generations[head] == 1)
+  claim every generation in @generations { @floor() + generation <= retired }
   claim every slot: Slot {
-    if @hidden.has(slot) { slot < @generations.size and @generations[slot] % 2 == 1 }
+    if @hidden.has(slot) {
+      head < slot < @generations.size and @generations[slot] % 2 == 1
+    }
   }
   // The vacant list has only slots that can take an item, and has none of them twice.
   claim every slot in @vacant {
-    head < slot < @generations.size and @generations[slot] % 2 == 1 and @generations[slot] < retired
+    head < slot < @generations.size
+      and @generations[slot] % 2 == 1
+      and @floor() + @generations[slot] < retired
   }
   claim every slot in @vacant { not @hidden.has(slot) }
   claim every j in 0..@vacant.size {
@@ -76,31 +84,42 @@ pub fn Arena.new(slot_limit: Int) -> Arena<T> {
 }
 
 pub fn Arena.has(self, handle: Handle<T>) -> Bool {
-  if handle.slot() < @generations.size {
-    @generations[handle.slot()] == handle.generation()
+  slot = @slot(handle)
+  if slot < @generations.size {
+    @generations[slot] == @generation(handle)
   } else {
-    handle.bits < u64(@slot_count)  // One test covers the slot, and that the generation is 0.
+    // One test covers the slot, that it isn't the head, and that the generation is 0.
+    handle.bits -% @base -% 1 < u64(@slot_count - 1)
   }
 }
 
+pub fn Arena.origin(self) -> Address { u32(@base % per_generation) }
+
+fn Arena.floor(self) -> u32 { u32(@base / per_generation) }
+
+// A handle from below the origin or the floor wraps around, to beyond every slot or generation.
+pub fn Arena.slot(self, handle: Handle<T>) -> u32 { u32((handle.bits -% @base) % per_generation) }
+
+fn Arena.generation(self, handle: Handle<T>) -> u32 { u32((handle.bits -% @base) / per_generation) }
+
 pub fn Arena.slot_of(self, handle: Handle<T>) -> Slot fails StaleHandle {
   if not @has(handle) { fail StaleHandle {} }
-  handle.slot()
+  @slot(handle)
 }
 
 // Returns the handle of the item in a slot, or none for the ring's head.
 pub fn Arena.handle_at(self, slot: Slot) -> Handle<T>? {
   proved require slot == head or @is_in_use(slot)
 
-  if slot == head { none } else { handle_of(slot, @generations.get(slot) else 0) }
+  if slot == head { none } else { @handle_of(slot, @generations.get(slot) else 0) }
 }
 
 pub fn Arena.add(edit self) -> Handle<T> fails Full {
   claim fails == (old self).is_full()
   claim if fails { identical(self, old self) }
   claim if succeeds {
-    result.slot() != head
-      and not (old self).is_taken(result.slot())
+    @slot(result) != head
+      and not (old self).is_taken(@slot(result))
       and not (old self).has_expired(result)
   }
 
@@ -113,7 +132,7 @@ pub fn Arena.add(edit self) -> Handle<T> fails Full {
 
   slot = @vacant.pop() else return @add_in_new_slot()
   @generations[slot] += 1
-  handle_of(slot, @generations[slot])
+  @handle_of(slot, @generations[slot])
 }
 
 pub fn Arena.remove(edit self, handle: Handle<T>) fails StaleHandle {
@@ -135,9 +154,13 @@ pub inline fn Arena.hide(edit self, handle: Handle<T>) {
   proved require @has(handle)
   claim @is_hidden(handle) and @keeps_all_but(handle, old self) and @holds_same_items(old self)
 
-  if @generations.is_empty() { @generations.grow_to(@slot_count, 0) }
-  @generations[handle.slot()] += 1
-  @hidden = proof_only(@hidden.with_key(handle.slot()))
+  if @generations.is_empty() {
+    @generations.grow_to(@slot_count, 0)
+    @generations[head] = 1  // It's odd, so that no handle names the head.
+  }
+
+  @generations[@slot(handle)] += 1
+  @hidden = proof_only(@hidden.with_key(@slot(handle)))
 }
 
 // Brings a hidden item back under the same handle.
@@ -145,8 +168,8 @@ pub fn Arena.restore(edit self, handle: Handle<T>) {
   proved require @is_hidden(handle)
   claim @has(handle) and @keeps_all_but(handle, old self) and @holds_same_items(old self)
 
-  @generations[handle.slot()] -= 1
-  @hidden = proof_only(@hidden.without(handle.slot()))
+  @generations[@slot(handle)] -= 1
+  @hidden = proof_only(@hidden.without(@slot(handle)))
 }
 
 // Hides some items, and restores others.
@@ -184,8 +207,8 @@ pub inline fn Arena.release(edit self, handle: Handle<T>) {
   claim @has_expired(handle) and @keeps_all_but(handle, old self)
   claim @room() == (old self).room() + Int(not handle.is_last_in_slot())
 
-  slot = handle.slot()
-  if @generations[slot] != retired { @vacant.push(slot) }
+  slot = @slot(handle)
+  if @generations[slot] != retired - @floor() { @vacant.push(slot) }
   @hidden = proof_only(@hidden.without(slot))
 }
 
@@ -194,7 +217,11 @@ fn Arena.add_in_new_slot(edit self) -> Handle<T> fails Full {
   slot = Slot(@slot_count)
   @slot_count += 1
   if not @generations.is_empty() { @generations.push(0) }
-  handle_of(slot, 0)
+  @handle_of(slot, 0)
+}
+
+fn Arena.handle_of(self, slot: Slot, generation: u32) -> Handle<T> {
+  Handle { bits: @base + u64(generation) * per_generation + slot }
 }
 
 // How many more items can be added.
@@ -202,7 +229,7 @@ pub spec fn Arena.room(self) -> Int { @vacant.size + @slot_limit - @slot_count }
 
 pub spec fn Arena.is_full(self) -> Bool { @room() == 0 }
 
-// Whether a handle is the last of the 2^31 - 1 that its slot can give out.
+// Whether a handle is the last of the 2^31 - 1 that its address has.
 internal spec fn Handle.is_last_in_slot(self) -> Bool { @generation() / 2 + 1 == (1 << 31) - 1 }
 
 pub spec fn Arena.is_in_use(self, slot: Slot) -> Bool {
@@ -212,17 +239,17 @@ pub spec fn Arena.is_in_use(self, slot: Slot) -> Bool {
 pub spec fn Arena.is_taken(self, slot: Slot) -> Bool { @is_in_use(slot) or @hidden.has(slot) }
 
 pub spec fn Arena.is_hidden(self, handle: Handle<T>) -> Bool {
-  handle.slot() < @generations.size
-    and @generations[handle.slot()] == handle.generation() + 1
-    and @hidden.has(handle.slot())
+  @slot(handle) < @generations.size
+    and @generations[@slot(handle)] == @generation(handle) + 1
+    and @hidden.has(@slot(handle))
 }
 
 pub spec fn Arena.holds(self, handle: Handle<T>) -> Bool { @has(handle) or @is_hidden(handle) }
 
 // Whether a handle's slot has moved on to a later generation, for good.
 pub spec fn Arena.has_expired(self, handle: Handle<T>) -> Bool {
-  handle.slot() < @generations.size
-    and handle.generation() < @generations[handle.slot()]
+  @slot(handle) < @generations.size
+    and @generation(handle) < @generations[@slot(handle)]
     and not @is_hidden(handle)
 }
 
@@ -238,6 +265,7 @@ pub spec fn Arena.keeps_all_but(self, changed: Handle<T>, before: Arena<T>) -> B
 // No item has been added or released, though some may have been hidden or restored.
 pub spec fn Arena.holds_same_items(self, before: Arena<T>) -> Bool {
   @slot_count == before.slot_count
+    and @base == before.base
     and @room() == before.room()
     and (every slot: Slot { @is_taken(slot) == before.is_taken(slot) })
     and every handle: Handle<T> {

@@ -3,9 +3,9 @@ test "a removed item isn't mistaken for the one that takes its slot" {
   sun = arena.add()
   arena.remove(sun)
   moon = arena.add()
-  expect moon.slot() == sun.slot() and moon != sun
+  expect moon.address() == sun.address() and moon != sun
   expect arena.remove(sun) fails StaleHandle {}
-  expect arena.has(moon) and arena.handle_at(moon.slot()) == moon
+  expect arena.has(moon) and arena.handle_at(arena.slot(moon)) == moon
 }
 
 test "no generations are kept until an item is removed" {
@@ -36,11 +36,11 @@ test "a slot is retired before its generation can wrap around" {
   var arena = Arena<Int>.new(max_slots)
   first = arena.add()
   arena.remove(first)
-  arena.generations[first.slot()] = retired - 2
+  arena.generations[arena.slot(first)] = retired - 2
   last = arena.add()
-  expect last.slot() == first.slot()
+  expect last.address() == first.address()
   arena.remove(last)
-  expect arena.add().slot() != first.slot()
+  expect arena.add().address() != first.address()
   expect not arena.has(first) and not arena.has(last)
 }
 
@@ -48,12 +48,12 @@ test "a hidden item is refused, and keeps its slot until it's restored" {
   var arena = Arena<Text>.new(3)
   sun = arena.add()
   arena.hide(sun)
-  expect not arena.has(sun) and arena.add().slot() != sun.slot()
+  expect not arena.has(sun) and arena.add().address() != sun.address()
   expect arena.remove(sun) fails StaleHandle {}
   expect arena.add() fails Full {}
 
   arena.restore(sun)
-  expect arena.has(sun) and arena.handle_at(sun.slot()) == sun
+  expect arena.has(sun) and arena.handle_at(arena.slot(sun)) == sun
 }
 
 test "a released item's slot is reused under another handle" {
@@ -72,7 +72,7 @@ test "a slot's last item can be hidden and restored, and retires the slot once i
   var arena = Arena<Int>.new(2)
   first = arena.add()
   arena.remove(first)
-  arena.generations[first.slot()] = retired - 2
+  arena.generations[arena.slot(first)] = retired - 2
   last = arena.add()
   arena.hide(last)
   arena.restore(last)
@@ -81,4 +81,20 @@ test "a slot's last item can be hidden and restored, and retires the slot once i
   arena.hide(last)
   arena.release(last)
   expect arena.add() fails Full {}
+}
+
+test "a handle is only taken for an item if it has that item's address and generation" {
+  var arena = Arena<Int> { ..Arena<Int>.new(max_slots), base: 4 * per_generation + 3 }
+  sun = arena.add()
+  if each(false, true) { arena.remove(arena.add()) }
+  expect arena.slot(sun) == 1 and sun.address() == 4 and arena.handle_at(1) == sun
+
+  generations: [u64; 5] = [0, 2, 4, 6, 0xffff_fffe]
+  addresses: [u64; 6] = [1, 2, 3, 4, 5, 0xffff_ffff]
+  for generation in generations {
+    for address in addresses {
+      handle = Handle<Int> { bits: generation * per_generation + address }
+      expect arena.has(handle) == (handle == sun)
+    }
+  }
 }

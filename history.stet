@@ -1,8 +1,7 @@
 // The steps that a list can undo and redo. It decides when a step begins and when one is forgotten,
 // and releases the items that only a forgotten step could have brought back.
-import ./arena { Handle }
+import ./arena { Address, Handle }
 import ./orderlist { OrderList }
-import ./ring { Slot }
 import ./step { Step, is_anchored, lacking }
 
 // The most steps that a history keeps.
@@ -80,11 +79,11 @@ pub fn History.open_step(edit self, edit list: OrderList<T>) {
   @push_step()
 }
 
-// An item's anchor is the slot just before its own, and `items` are the list's after the edit.
+// An item's anchor is the address of the one before it, and `items` are the list's after the edit.
 pub fn History.record_insert(
   edit self,
   handle: Handle<T>,
-  anchor: Slot,
+  anchor: Address,
   items: ProofOnly<List<Handle<T>>>,
 ) {
   proved require @is_step_open and not @edited.has(handle) and not @held.has(handle)
@@ -99,8 +98,8 @@ pub fn History.record_insert(
 pub fn History.record_move(
   edit self,
   handle: Handle<T>,
-  old_anchor: Slot,
-  new_anchor: Slot,
+  old_anchor: Address,
+  new_anchor: Address,
   items: ProofOnly<List<Handle<T>>>,
 ) {
   proved require @is_step_open and lacking(items, handle) == lacking(@present(), handle)
@@ -114,7 +113,7 @@ pub fn History.record_move(
 }
 
 // Returns whether a step can bring the item back.
-pub fn History.record_removal(edit self, handle: Handle<T>, anchor: Slot) -> Bool {
+pub fn History.record_removal(edit self, handle: Handle<T>, anchor: Address) -> Bool {
   spec items = lacking((old self).present(), handle)
 
   proved require @is_step_open and is_anchored(@present(), handle, anchor) and not @held.has(handle)

@@ -7,11 +7,11 @@
 
 pub module
 
-import ./arena { Arena }
+import ./arena { Address, Arena }
 import ./chain { Chain }
 import ./history
 import ./ring { Cursor, Slot, head, max_slots }
-import ./step { Direction, Step, is_anchored }
+import ./step { Direction, Step, front_anchor, is_anchored }
 import ./undolist
 
 pub type Handle<T> = arena.Handle<T>
@@ -47,7 +47,9 @@ pub type OrderList<T> {
     if slot < @contents.size { (@contents[slot] is not none) == @arena.is_taken(slot) }
   }
   claim @items.size == @size and @chain.ring.order.size == @size + 1
-  claim every i, item in @items { @arena.has(item) and item.slot() == @chain.ring.order[i + 1] }
+  claim every i, item in @items {
+    @arena.has(item) and @arena.slot(item) == @chain.ring.order[i + 1]
+  }
   claim every handle: Handle<T> {
     if @arena.has(handle) { @items.has(handle) }
   }
@@ -112,8 +114,8 @@ pub fn OrderList.insert(edit self, take value: T, place: Place<T>) -> Handle<T>
 
   anchor = @slot_before(place)
   handle = @arena.add()
-  store(edit @contents, handle.slot(), value)
-  @chain.link_after(anchor, handle.slot())
+  store(edit @contents, @arena.slot(handle), value)
+  @chain.link_after(anchor, @arena.slot(handle))
   proof pigeonhole_in_range(@chain.ring.order, slot => Int(slot), 0, max_slots)
   @size += 1
   @items = proof_only(@items[..at] + [handle] + @items[at..])
@@ -144,7 +146,10 @@ pub fn OrderList.move(edit self, handle: Handle<T>, place: Place<T>) fails Stale
   @chain.unlink(slot)
   prove @chain.ring.order[to] == anchor
   spec others = @items.without(from)
-  prove every i, item in others { @arena.has(item) and item.slot() == @chain.ring.order[i + 1] }
+  prove every i, item in others {
+    @arena.has(item) and @arena.slot(item) == @chain.ring.order[i + 1]
+  }
+
   @chain.link_after(anchor, slot)
   @items = proof_only(others[..to] + [handle] + others[to..])
   prove every item in others { @items.has(item) }
@@ -168,10 +173,13 @@ pub fn OrderList.remove(edit self, handle: Handle<T>) -> T fails StaleHandle {
 
   @chain.unlink(@slot_of(handle))
   spec others = @items.without(at)
-  prove every i, item in others { @arena.has(item) and item.slot() == @chain.ring.order[i + 1] }
+  prove every i, item in others {
+    @arena.has(item) and @arena.slot(item) == @chain.ring.order[i + 1]
+  }
+
   prove every item in others { item != handle }
   @arena.remove(handle)
-  value = @contents[handle.slot()].take() else panic("an item has a value")
+  value = @contents[@arena.slot(handle)].take() else panic("an item has a value")
   prove every item in others { @arena.has(item) }
   @size -= 1
   @items = proof_only(others)
@@ -308,12 +316,13 @@ pub Values<T> is Iterator {
 
 // The next four calls are for a list that keeps a history.
 
-// The slot just before an item's own.
-internal fn OrderList.anchor_of(self, handle: Handle<T>) -> Slot fails StaleHandle {
+// The address of the item just before this one, or `front_anchor` if there's none.
+internal fn OrderList.anchor_of(self, handle: Handle<T>) -> Address fails StaleHandle {
   claim succeeds == @has(handle)
   claim if succeeds { is_anchored(@items, handle, result) }
 
-  @chain.ring.previous(@slot_of(handle))
+  slot = @chain.ring.previous(@slot_of(handle))
+  if slot == head { front_anchor } else { @arena.origin() + slot }
 }
 
 // Takes an item out of the list, but keeps its value and its room so that it can come back.
@@ -324,9 +333,12 @@ internal fn OrderList.hide(edit self, handle: Handle<T>) {
   claim @items == (old @items).without(at)
   claim @is_hidden(handle) and @keeps_all_but(handle, old self) and @holds_same_items(old self)
 
-  @chain.unlink(handle.slot())
+  @chain.unlink(@arena.slot(handle))
   spec others = @items.without(at)
-  prove every i, item in others { @arena.has(item) and item.slot() == @chain.ring.order[i + 1] }
+  prove every i, item in others {
+    @arena.has(item) and @arena.slot(item) == @chain.ring.order[i + 1]
+  }
+
   prove every item in others { item != handle }
   @arena.hide(handle)
   prove every item in others { @arena.has(item) }
@@ -341,7 +353,7 @@ internal fn OrderList.release(edit self, handle: Handle<T>) {
   claim @room() == (old self).room() + Int(not handle.is_last_in_slot())
 
   @arena.release(handle)
-  @contents[handle.slot()] = none
+  @contents[@arena.slot(handle)] = none
 }
 
 // Undoes a step that led to the list's present order, or redoes one that began with it.
@@ -356,7 +368,7 @@ internal fn OrderList.replay(edit self, step: Step<T>, direction: Direction) {
   claim terminates
   claim never panics
 
-  step.reorder(edit @chain, direction)
+  step.reorder(edit @chain, @arena.origin(), direction)
   @arena.exchange(step.leaving(direction), step.returning(direction))
   @items = proof_only(step.outcome(direction))
   proof pigeonhole_in_range(@chain.ring.order, slot => Int(slot), 0, max_slots)
@@ -371,10 +383,10 @@ inline fn store<T>(edit contents: List<T?>, slot: Slot, take value: T) {
   if slot < contents.size { contents[slot] = some(value) } else { contents.push(some(value)) }
 }
 
-fn OrderList.slot_of(self, handle: Handle<T>) -> Slot fails StaleHandle {
+internal fn OrderList.slot_of(self, handle: Handle<T>) -> Slot fails StaleHandle {
   claim succeeds == @has(handle)
   claim if succeeds {
-    result == handle.slot() and @chain.ring.position(result) == @position(handle) + 1
+    result == @arena.slot(handle) and @chain.ring.position(result) == @position(handle) + 1
   }
 
   @arena.slot_of(handle)
@@ -418,7 +430,7 @@ pub spec fn OrderList.index_of(self, place: Place<T>) -> Int {
 }
 
 pub spec fn OrderList.value_of(self, handle: Handle<T>) -> T? {
-  if @arena.has(handle) { @contents[handle.slot()] } else { none }
+  if @arena.has(handle) { @contents[@arena.slot(handle)] } else { none }
 }
 
 // How many more items can be inserted.
@@ -434,7 +446,7 @@ pub spec fn OrderList.is_hidden(self, handle: Handle<T>) -> Bool { @arena.is_hid
 
 // The value of an item that's in the list or hidden.
 pub spec fn OrderList.held_value(self, handle: Handle<T>) -> T? {
-  if @arena.holds(handle) { @contents[handle.slot()] } else { none }
+  if @arena.holds(handle) { @contents[@arena.slot(handle)] } else { none }
 }
 
 // Whether a handle has been used, so that no insert will return it again.

@@ -43,7 +43,7 @@ fn Siege.new(attack: Attack, take list: OrderList<u8>) -> Siege {
   Siege { attack, list, oldest, newest: oldest }
 }
 
-fn Siege.label(self, handle: Handle<u8>) -> Int { @list.chain.labels.get(handle.slot()) }
+fn Siege.label(self, handle: Handle<u8>) -> Int { @list.chain.labels.get(@list.slot_of(handle)) }
 
 fn Siege.narrower_side(self) -> Place<u8> {
   previous = @list.previous(@newest) else return :after(@newest)

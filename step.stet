@@ -3,7 +3,7 @@
 // The two are kept apart so that an item that's inserted and removed in one step needn't be kept.
 // Other edits may have been made beside it, but repeating those needs only its slot in the chain.
 // That's free whenever they're repeated, even if the arena has since put another value there.
-import ./arena { Handle }
+import ./arena { Address, Handle }
 import ./chain { Chain }
 import ./ring { Slot, head }
 
@@ -13,15 +13,18 @@ pub spec fn Direction.opposite(self) -> Direction {
   if self == :undo { :redo } else { :undo }
 }
 
-// A slot was linked right after its anchor, or unlinked from there. A move is one of each.
+// The anchor of the item at the front. No item has this address.
+pub const front_anchor: Address = 0
+
+// An item was linked right after its anchor, or unlinked from there. A move is one of each.
 type Splice<T> {
-  slot: Slot,
-  anchor: Slot,
+  address: Address,
+  anchor: Address,
   is_link: Bool,
   handle: ProofOnly<Handle<T>>,
-  linked: ProofOnly<List<Handle<T>>>,  // The list's items while the slot was linked.
+  linked: ProofOnly<List<Handle<T>>>,  // The list's items while this one was linked.
 }
-  claim @slot == @handle.slot() and is_anchored(@linked, @handle, @anchor)
+  claim @address == @handle.address() and is_anchored(@linked, @handle, @anchor)
 
 // The list's items once a splice has been undone or redone.
 spec fn Splice.outcome(self, direction: Direction) -> [Handle<T>] {
@@ -73,11 +76,11 @@ pub fn Step.new(items: ProofOnly<List<Handle<T>>>) -> Step<T> {
   }
 }
 
-// An item's anchor is the slot just before its own, and `items` are the list's after the edit.
+// An item's anchor is the address of the one before it, and `items` are the list's after the edit.
 pub fn Step.record_insert(
   edit self,
   handle: Handle<T>,
-  anchor: Slot,
+  anchor: Address,
   items: ProofOnly<List<Handle<T>>>,
 ) {
   proved require is_anchored(items, handle, anchor) and lacking(items, handle) == @after
@@ -94,8 +97,8 @@ pub fn Step.record_insert(
 pub fn Step.record_move(
   edit self,
   handle: Handle<T>,
-  old_anchor: Slot,
-  new_anchor: Slot,
+  old_anchor: Address,
+  new_anchor: Address,
   items: ProofOnly<List<Handle<T>>>,
 ) {
   proved require is_anchored(@after, handle, old_anchor) and is_anchored(items, handle, new_anchor)
@@ -112,7 +115,7 @@ pub fn Step.record_move(
 }
 
 // Returns whether undoing the step would bring the item back.
-pub fn Step.record_removal(edit self, handle: Handle<T>, anchor: Slot) -> Bool {
+pub fn Step.record_removal(edit self, handle: Handle<T>, anchor: Address) -> Bool {
   proved require is_anchored(@after, handle, anchor)
   claim @after == lacking(old @after, handle) and @extends(old self, handle)
   claim result == @before.has(handle) and not @after.has(handle)
@@ -143,76 +146,79 @@ pub fn Step.returning(self, direction: Direction) -> read Set<Handle<T>> {
 }
 
 // Puts a chain in the order that it had before the step, or after it.
-pub fn Step.reorder(self, edit chain: Chain, direction: Direction) {
-  proved require is_order_of(chain.ring.order, @outcome(direction.opposite()))
+pub fn Step.reorder(self, edit chain: Chain, origin: Address, direction: Direction) {
+  proved require is_order_of(chain.ring.order, origin, @outcome(direction.opposite()))
   proved require every handle: Handle<T> {
-    if @edited.has(handle) { handle.slot() < chain.ring.slot_count() }
+    if @edited.has(handle) { origin < handle.address() < origin + chain.ring.slot_count() }
   }
 
-  claim is_order_of(chain.ring.order, @outcome(direction))
+  claim is_order_of(chain.ring.order, origin, @outcome(direction))
   claim chain.ring.slot_count() == (old chain).ring.slot_count()
 
   match direction {
     :undo => for i in reverse 0..@splices.size {
-      invariant is_order_of(chain.ring.order, @stage(i))
+      invariant is_order_of(chain.ring.order, origin, @stage(i))
       invariant chain.ring.slot_count() == (old chain).ring.slot_count()
 
-      @splices[i].apply(edit chain, :undo)
+      @splices[i].apply(edit chain, origin, :undo)
     }
     :redo => for i in 0..@splices.size {
-      invariant is_order_of(chain.ring.order, @stage(i))
+      invariant is_order_of(chain.ring.order, origin, @stage(i))
       invariant chain.ring.slot_count() == (old chain).ring.slot_count()
 
-      @splices[i].apply(edit chain, :redo)
+      @splices[i].apply(edit chain, origin, :redo)
     }
   }
 }
 
 fn Splice.new(
   handle: Handle<T>,
-  anchor: Slot,
+  anchor: Address,
   is_link: Bool,
   linked: ProofOnly<List<Handle<T>>>,
 ) -> Splice<T> {
   proved require is_anchored(linked, handle, anchor)
 
-  Splice { slot: handle.slot(), anchor, is_link, handle: proof_only(handle), linked }
+  Splice { address: handle.address(), anchor, is_link, handle: proof_only(handle), linked }
 }
 
-fn Splice.apply(self, edit chain: Chain, direction: Direction) {
-  proved require is_order_of(chain.ring.order, @outcome(direction.opposite()))
-  proved require @slot < chain.ring.slot_count()
-  claim is_order_of(chain.ring.order, @outcome(direction))
+fn Splice.apply(self, edit chain: Chain, origin: Address, direction: Direction) {
+  proved require is_order_of(chain.ring.order, origin, @outcome(direction.opposite()))
+  proved require origin < @address < origin + chain.ring.slot_count()
+  claim is_order_of(chain.ring.order, origin, @outcome(direction))
   claim chain.ring.slot_count() == (old chain).ring.slot_count()
 
   spec at = @linked.find(@handle) else 0
+  slot = @address - origin
   if @is_link == (direction == :redo) {
-    prove chain.ring.order[at] == @anchor
-    prove chain.ring.position(@anchor) == at
+    anchor = if @anchor == front_anchor { head } else { @anchor - origin }
+    prove chain.ring.order[at] == anchor
+    prove chain.ring.position(anchor) == at
     prove every i in 1..chain.ring.order.size {
-      chain.ring.order[i] == @linked[if i <= at { i - 1 } else { i }].slot()
+      origin + chain.ring.order[i] == @linked[if i <= at { i - 1 } else { i }].address()
     }
 
-    chain.link_after(@anchor, @slot)
+    chain.link_after(anchor, slot)
   } else {
-    prove chain.ring.order[at + 1] == @slot
-    prove chain.ring.position(@slot) == at + 1
-    chain.unlink(@slot)
+    prove chain.ring.order[at + 1] == slot
+    prove chain.ring.position(slot) == at + 1
+    chain.unlink(slot)
   }
 }
 
 // The claims above are written in terms of these definitions, which are never compiled.
 
 // Whether a chain's slots are the head and then those of the items.
-pub spec fn is_order_of<T>(slots: [Slot], items: [Handle<T>]) -> Bool {
-  slots.size == items.size + 1 and every i, item in items { item.slot() == slots[i + 1] }
+pub spec fn is_order_of<T>(slots: [Slot], origin: Address, items: [Handle<T>]) -> Bool {
+  slots.size == items.size + 1
+    and every i, item in items { item.address() == origin + slots[i + 1] }
 }
 
-// Whether an item comes right after the anchor, and no other has its slot.
-pub spec fn is_anchored<T>(items: [Handle<T>], handle: Handle<T>, anchor: Slot) -> Bool {
+// Whether an item comes right after the anchor, and no other has its address.
+pub spec fn is_anchored<T>(items: [Handle<T>], handle: Handle<T>, anchor: Address) -> Bool {
   at = items.find(handle) else return false
-  anchor == (if at == 0 { head } else { items[at - 1].slot() })
-    and every i, item in items { i == at or item.slot() != handle.slot() }
+  anchor == (if at == 0 { front_anchor } else { items[at - 1].address() })
+    and every i, item in items { i == at or item.address() != handle.address() }
 }
 
 pub spec fn lacking<T>(items: [Handle<T>], handle: Handle<T>) -> [Handle<T>] {
@@ -228,7 +234,7 @@ pub spec fn Step.extends(self, earlier: Step<T>, handle: Handle<T>) -> Bool {
   }
 }
 
-proof fn lacks_only<T>(items: [Handle<T>], handle: Handle<T>, anchor: Slot) {
+proof fn lacks_only<T>(items: [Handle<T>], handle: Handle<T>, anchor: Address) {
   require is_anchored(items, handle, anchor)
   claim items.has(handle) and lacking(items, handle).size == items.size - 1
   claim every other: Handle<T> {

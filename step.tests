@@ -53,7 +53,7 @@ test "edits beside an item that came and went are replayed, though another has i
   recording.move(sky, :after(guide))
   recording.remove(guide)
   moon = recording.insert("moon", :back)
-  expect moon.slot() == guide.slot()
+  expect moon.address() == guide.address()
 
   expect recording.replay(:undo) == [sky] and not recording.list.has(guide)
   expect recording.replay(:redo) == [sky, sun, moon] and not recording.list.has(guide)
