@@ -16,6 +16,9 @@ pub type Address = u32
 
 const address_count = 1 << 32
 
+// The floor stays below this, so that each slot lasts for at least 2^30 items.
+const floor_limit = 1 << 31
+
 // A handle's address is the low half of its bits, and its generation is the high half.
 const per_generation: u64 = 1 << 32
 
@@ -50,12 +53,15 @@ pub type Arena<T> {
   // How many slots have been made, including the head's.
   pub readonly slot_count: Int where 1 <= it <= max_slots,
   base: u64 = 0,  // The origin is its low half, and the floor its high half.
+  // The highest address that had been given out when the arena was last cleared.
+  last_address: Address = 0,
   generations: List<u32>,
   vacant: List<Slot>,
   hidden: ProofOnly<SpecSet<Slot>> = proof_only(SpecSet<Slot>()),
 } where generations.size <= slot_count
   claim 1 <= @slot_count <= @slot_limit <= address_count - @origin()
-  claim @floor() % 2 == 0 and @floor() < retired
+  claim @floor() % 2 == 0 and @floor() < floor_limit
+  claim @origin() <= @last_address < @origin() + @slot_limit
   claim @generations.is_empty() or (@generations.size == @slot_count and @generations[head] == 1)
   claim every generation in @generations { @floor() + generation <= retired }
   claim every slot: Slot {
@@ -212,6 +218,26 @@ pub inline fn Arena.release(edit self, handle: Handle<T>) {
   @hidden = proof_only(@hidden.without(slot))
 }
 
+// Takes every item out for good, hidden or not, and gives back the slots' memory.
+//
+// The floor rises above every generation so far, which leaves every old handle behind. One busy
+// slot can use up the generations that way, so then the origin moves past every address so far
+// instead, and the floor starts again. There are twice as many addresses as slots, so that costs no
+// room until half of them have gone.
+pub fn Arena.clear(edit self) {
+  claim @slot_count == 1 and @generations.is_empty() and @vacant.is_empty()
+  claim every handle: Handle<T> { not @holds(handle) }
+  claim every handle: Handle<T> {
+    if (old self).holds(handle) or (old self).has_expired(handle) { @has_expired(handle) }
+  }
+
+  last_address = max(@last_address, @origin() + Slot(@slot_count - 1))
+  floor = u64(@floor()) + u64(@generations.max() else 0) / 2 * 2 + 2
+  base = if floor < floor_limit { floor * per_generation + @origin() } else { u64(last_address) }
+  slot_limit = min(@slot_limit, address_count - Int(base % per_generation))
+  self = Arena { slot_limit, slot_count: 1, base, last_address, generations: [], vacant: [] }
+}
+
 fn Arena.add_in_new_slot(edit self) -> Handle<T> fails Full {
   if @slot_count >= @slot_limit { fail Full {} }
   slot = Slot(@slot_count)
@@ -246,11 +272,14 @@ pub spec fn Arena.is_hidden(self, handle: Handle<T>) -> Bool {
 
 pub spec fn Arena.holds(self, handle: Handle<T>) -> Bool { @has(handle) or @is_hidden(handle) }
 
-// Whether a handle's slot has moved on to a later generation, for good.
+// Whether a handle was left behind by clearing, or its slot has moved on to a later generation.
+// Either is for good.
 pub spec fn Arena.has_expired(self, handle: Handle<T>) -> Bool {
-  @slot(handle) < @generations.size
-    and @generation(handle) < @generations[@slot(handle)]
-    and not @is_hidden(handle)
+  handle.address() <= @origin()
+    or (handle.address() <= @last_address and handle.generation() < @floor())
+    or (@slot(handle) < @generations.size
+      and @generation(handle) < @generations[@slot(handle)]
+      and not @is_hidden(handle))
 }
 
 // Every other item is present or hidden just as it was before, and no expired one has come back.

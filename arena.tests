@@ -84,7 +84,12 @@ test "a slot's last item can be hidden and restored, and retires the slot once i
 }
 
 test "a handle is only taken for an item if it has that item's address and generation" {
-  var arena = Arena<Int> { ..Arena<Int>.new(max_slots), base: 4 * per_generation + 3 }
+  var arena = Arena<Int> {
+    ..Arena<Int>.new(max_slots),
+    base: 4 * per_generation + 3,
+    last_address: 3,
+  }
+
   sun = arena.add()
   if each(false, true) { arena.remove(arena.add()) }
   expect arena.slot(sun) == 1 and sun.address() == 4 and arena.handle_at(1) == sun
@@ -96,5 +101,90 @@ test "a handle is only taken for an item if it has that item's address and gener
       handle = Handle<Int> { bits: generation * per_generation + address }
       expect arena.has(handle) == (handle == sun)
     }
+  }
+}
+
+// Adds an item, as if its slot had held this many others first.
+fn Arena.add_after_turns(edit self, turns: u32) -> Handle<T> {
+  first = @add()
+  @remove(first)
+  @generations[@slot(first)] = 2 * turns - 1
+  @add()
+}
+
+// Fills an arena, and checks that none of the old handles comes back. They gain the new ones.
+fn expect_room_for(count: Int, edit arena: Arena<Int>, edit issued: List<Handle<Int>>) {
+  added = List.filled_by(count, _ => arena.add())
+  expect arena.add() fails Full {}
+  expect added.all(handle => arena.has(handle) and not issued.has(handle))
+  expect issued.all(handle => not arena.has(handle))
+
+  // A handle is checked another way once there are generations.
+  arena.hide(added[0])
+  expect issued.all(handle => not arena.has(handle))
+  arena.restore(added[0])
+  issued.extend(added)
+}
+
+test "clearing frees every slot, and no handle from before it comes back" {
+  var arena = Arena<Int>.new(4), issued = List.filled_by(3, _ => arena.add())
+  if each(false, true) { arena.hide(issued[0]) }
+  if each(false, true) { arena.remove(issued[1]) }
+  for _ in 0..3 {
+    for _ in 0..each(1, 2) { arena.clear() }
+    expect arena.slot_count == 1 and arena.generations.is_empty()
+    expect_room_for(3, edit arena, edit issued)
+  }
+}
+
+test "a slot that has used up its generations doesn't spoil a cleared arena" {
+  var arena = Arena<Int>.new(4), issued = List.filled_by(3, _ => arena.add())
+  turns: u32 = each((1 << 30) - 4, (1 << 30) - 3, (1 << 30) - 2, (1 << 31) - 3)
+
+  // The arena is smaller now than it has been, and the older addresses have to be skipped too.
+  arena.clear()
+  busy = arena.add_after_turns(turns)
+  issued.push(busy)
+  if each(false, true) { arena.remove(busy) }
+  for _ in 0..4 {
+    arena.clear()
+    expect_room_for(3, edit arena, edit issued)
+  }
+
+  expect arena.origin() == 3
+}
+
+test "a slot lasts for 2^30 items at the highest floor, and is retired until the next clearing" {
+  var arena = Arena<Int>.new(2), issued = List<Handle<Int>>()
+  issued.push(arena.add_after_turns((1 << 30) - 2))
+  arena.clear()
+  expect arena.floor() == floor_limit - 2
+
+  issued.push(arena.add_after_turns((1 << 30) - 2))
+  arena.remove(issued[1])
+  issued.push(arena.add())
+  arena.remove(issued[2])
+  expect arena.add() fails Full {}
+
+  arena.clear()
+  expect_room_for(1, edit arena, edit issued)
+}
+
+test "an arena that runs out of addresses loses room, and never wraps around" {
+  origin: Address = 0xffff_fffb
+  var arena = Arena<Int> { ..Arena<Int>.new(4), base: u64(origin), last_address: origin }
+  var issued = List<Handle<Int>>()
+  for room in [3, 2, 1] {
+    issued.push(arena.add_after_turns(1 << 30))
+    arena.clear()
+    var filled = copy arena, seen = copy issued
+    expect_room_for(room, edit filled, edit seen)
+  }
+
+  issued.push(arena.add_after_turns(1 << 30))
+  for _ in 0..2 {
+    arena.clear()
+    expect arena.add() fails Full {}
+    expect issued.all(handle => not arena.has(handle))
   }
 }
