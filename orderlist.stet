@@ -186,6 +186,19 @@ pub fn OrderList.remove(edit self, handle: Handle<T>) -> T fails StaleHandle {
   value
 }
 
+// Starts the list afresh. It removes every item, drops their values and gives the memory back. The
+// old handles are refused for good.
+pub fn OrderList.clear(edit self) {
+  claim @items.is_empty() and @has_left_behind(old self)
+  claim never panics
+
+  @arena.clear()
+  @contents = [none]
+  @chain = Chain.new()
+  @size = 0
+  @items = proof_only([])
+}
+
 // Whether a is nearer the front than b. It takes constant time.
 pub fn OrderList.is_before(self, a: Handle<T>, b: Handle<T>) -> Bool fails StaleHandle {
   claim succeeds == (@has(a) and @has(b))
@@ -452,6 +465,13 @@ pub spec fn OrderList.held_value(self, handle: Handle<T>) -> T? {
 // Whether a handle has been used, so that no insert will return it again.
 pub spec fn OrderList.has_issued(self, handle: Handle<T>) -> Bool {
   @arena.holds(handle) or @has_expired(handle)
+}
+
+// No value is kept, and every handle that had been used before has expired.
+pub spec fn OrderList.has_left_behind(self, before: OrderList<T>) -> Bool {
+  every handle: Handle<T> {
+    not @arena.holds(handle) and (@has_expired(handle) or not before.has_issued(handle))
+  }
 }
 
 // No item has been added, released or given another value, though some may have left or come back.

@@ -68,6 +68,12 @@ fn Trial.remove(edit self, number: Int) {
   }
 }
 
+fn Trial.clear(edit self) {
+  @list.clear()
+  @model = []
+  @expect_same_walk()
+}
+
 fn Trial.run(edit self, step: Step) {
   match step {
     :insert(target) => @insert(target)
@@ -127,6 +133,18 @@ test "any steps agree with a plain list" (crowding: Crowding, steps: List<Step>)
 
   for step in steps { trial.run(step) }
   trial.expect_same_comparisons()
+}
+
+// Clearing isn't a Step, since the lists above would then seldom grow or stay crowded.
+test "any steps agree with a plain list, if it's cleared between rounds of them" (
+  rounds: [List<Step>; 4],
+) {
+  var trial = trial_of_one()
+  for steps in rounds {
+    trial.clear()
+    for step in steps { trial.run(step) }
+    trial.expect_same_comparisons()
+  }
 }
 
 test "a long run that keeps to one spot agrees with a plain list" {

@@ -1,0 +1,65 @@
+// Starting a list afresh. These tests see only what the package's users do.
+import orderlist { Handle, OrderList, StaleHandle }
+
+fn walk(list: OrderList<Text>) -> Text { list.values().map(name => copy name).join(" ") }
+
+fn expect_empty(list: OrderList<Text>) {
+  expect list.is_empty() and list.size == 0 and list.first() is none and list.last() is none
+  expect list.handles().count() == 0 and list.values().count() == 0
+}
+
+test "a cleared list is empty, and works as a new one does" {
+  var list = OrderList<Text>.new()
+  for name in ["sky", "sun", "cloud"] { _ = list.insert(name, :back) }
+  list.clear()
+  expect_empty(list)
+
+  moon = list.insert("moon", :back)
+  star = list.insert("star", :front)
+  comet = list.insert("comet", :after(star))
+  expect walk(list) == "star comet moon"
+  list.move(moon, :before(comet))
+  expect walk(list) == "star moon comet" and list.compare(moon, comet) == :earlier
+  expect list.remove(star) == "star" and walk(list) == "moon comet"
+}
+
+test "an empty list can be cleared" {
+  var list = OrderList<Text>.new()
+  list.clear()
+  list.clear()
+  _ = list.insert("a", :back)
+  expect walk(list) == "a"
+}
+
+test "clearing a list leaves an earlier copy alone" {
+  var list = OrderList<Text>.new()
+  handles = ["a", "b", "c"].map(name => list.insert(name, :back))
+  earlier = copy list
+  list.clear()
+  expect_empty(list)
+  expect walk(earlier) == "a b c" and earlier.get(handles[1]) == "b"
+}
+
+test "a handle from before a clearing is refused, though another item has its room" {
+  var list = OrderList<Text>.new()
+  sky = list.insert("sky", :back)
+  if each(false, true) { _ = list.remove(sky) }
+  sun = list.insert("sun", :back)
+  list.clear()
+  moon = list.insert("moon", :back)
+  _ = list.insert("star", :back)
+  if each(false, true) { _ = list.remove(list.insert("comet", :back)) }
+
+  gone: Handle<Text> = each(sky, sun)
+  expect not list.has(gone) and not list.handles().has(gone)
+  expect list.get(gone) fails StaleHandle {}
+  expect list.next(gone) fails StaleHandle {}
+  expect list.previous(gone) fails StaleHandle {}
+  expect list.is_before(gone, moon) fails StaleHandle {}
+  expect list.compare(moon, gone) fails StaleHandle {}
+  expect list.insert("cloud", :before(gone)) fails StaleHandle {}
+  expect list.move(gone, :front) fails StaleHandle {}
+  expect list.move(moon, :after(gone)) fails StaleHandle {}
+  expect list.remove(gone) fails StaleHandle {}
+  expect walk(list) == "moon star"
+}
