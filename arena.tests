@@ -188,3 +188,7 @@ test "an arena that runs out of addresses loses room, and never wraps around" {
     expect issued.all(handle => not arena.has(handle))
   }
 }
+
+pub fn arena_at_highest_floor() -> Arena<Text> {
+  Arena { ..Arena<Text>.new(max_slots), base: (floor_limit - 2) * per_generation }
+}

@@ -1,3 +1,5 @@
+import ./arena { arena_at_highest_floor }
+
 // It would take tens of gigabytes to fill a real list, so this one has a smaller arena.
 pub fn list_with_room_for(count: Int) -> OrderList<Text> {
   OrderList { ..OrderList<Text>.new(), arena: Arena.new(count + 1) }
@@ -15,4 +17,9 @@ test "a full list refuses an item and stays as it was" {
   _ = list.remove(sun)
   expect list.last() == sky
   expect list.get(list.insert("moon", :after(sky))) == "moon"
+}
+
+// Clearing a list like this moves its origin, which otherwise takes a billion items.
+pub fn list_at_highest_floor() -> OrderList<Text> {
+  OrderList { ..OrderList<Text>.new(), arena: arena_at_highest_floor() }
 }

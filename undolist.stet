@@ -191,6 +191,19 @@ pub fn UndoList.clear_history(edit self) {
   @history.clear(edit @list)
 }
 
+// Starts the list afresh. It removes every item, forgets every step, drops their values and gives
+// the memory back. It isn't an edit, and can't be undone. The old handles are refused for good.
+pub fn UndoList.clear(edit self) {
+  claim @list.items.is_empty() and @list.has_left_behind(old @list)
+  claim @undo_count() == 0 and @redo_count() == 0 and not @is_step_open()
+  claim @step_limit() == (old self).step_limit()
+  claim never panics
+
+  @list.clear()
+  @history = History.new(@history.step_limit)
+  @size = 0
+}
+
 // How many steps can be undone, including one that hasn't been ended.
 pub fn UndoList.undo_count(self) -> Size { @history.undo_count }
 

@@ -1,4 +1,4 @@
-import ./orderlist { list_with_room_for }
+import ./orderlist { list_at_highest_floor, list_with_room_for }
 
 fn small_list(room: Int, step_limit: StepLimit) -> UndoList<Text> {
   UndoList { list: list_with_room_for(room), history: History.new(step_limit), size: 0 }
@@ -42,4 +42,32 @@ test "an item that's inserted and removed in one step gives its room back at onc
   moon = list.insert("moon", :back)
   expect list.undo() and list.is_empty() and list.redo()
   expect list.get(moon) == "moon" and not list.has(sun)
+}
+
+test "a full list has all of its room again once it's cleared" {
+  var list = small_list(2, 100)
+  sky = list.insert("sky", :back)
+  _ = list.insert("sun", :back)
+  list.end_step()
+  _ = list.remove(sky)
+  list.clear()
+  for name in ["moon", "star"] { expect list.insert(name, :back) succeeds }
+  expect list.insert("comet", :back) fails Full {}
+}
+
+test "steps are undone and redone in a list whose origin has moved" {
+  var list = UndoList<Text> { list: list_at_highest_floor(), history: History.new(100), size: 0 }
+  gone = ["sky", "sun"].map(name => list.insert(name, :back))
+  list.clear()
+
+  moon = list.insert("moon", :back)
+  star = list.insert("star", :back)
+  expect moon.address() == 3
+  list.end_step()
+  list.move(star, :front)
+  comet = list.insert("comet", :after(star))
+  _ = list.remove(moon)
+  expect list.undo() and list.handles().list() == [moon, star] and list.get(moon) == "moon"
+  expect list.redo() and list.handles().list() == [star, comet] and list.is_before(star, comet)
+  expect gone.all(handle => not list.has(handle))
 }

@@ -131,6 +131,12 @@ fn Trial.switch_to_copy(edit self) {
   @list = duplicate
 }
 
+fn Trial.clear(edit self) {
+  @list.clear()
+  @model = Model { step_limit: @model.step_limit, values: @model.values }
+  @expect_agreement()
+}
+
 fn Trial.run(edit self, call: Call) {
   match call {
     :insert(target) => @insert(target)
@@ -187,6 +193,21 @@ test "any calls agree with a list that saves its whole order" (
 ) {
   var trial = Trial.new(limit)
   for call in calls { trial.run(call) }
+  for _ in 0..=limit { trial.run(:undo) }
+  for _ in 0..=limit { trial.run(:redo) }
+}
+
+// Clearing isn't a Call, since the histories above would then seldom fill up.
+test "any calls agree with that list, if it's cleared between rounds of them" (
+  limit: SmallLimit,
+  rounds: [List<Call>; 3],
+) {
+  var trial = Trial.new(limit)
+  for calls in rounds {
+    trial.clear()
+    for call in calls { trial.run(call) }
+  }
+
   for _ in 0..=limit { trial.run(:undo) }
   for _ in 0..=limit { trial.run(:redo) }
 }
