@@ -90,6 +90,11 @@ pub fn Arena.new(slot_limit: Int) -> Arena<T> {
 }
 
 pub fn Arena.has(self, handle: Handle<T>) -> Bool {
+  claim if result { @is_in_use(@slot(handle)) and @has_slot_for(handle) }
+  claim if result {
+    handle.bits == @base + (@generations.get(@slot(handle)) else 0) * per_generation + @slot(handle)
+  }
+
   slot = @slot(handle)
   if slot < @generations.size {
     @generations[slot] == @generation(handle)
@@ -160,13 +165,14 @@ pub inline fn Arena.hide(edit self, handle: Handle<T>) {
   proved require @has(handle)
   claim @is_hidden(handle) and @keeps_all_but(handle, old self) and @holds_same_items(old self)
 
+  slot = @slot(handle)
   if @generations.is_empty() {
     @generations.grow_to(@slot_count, 0)
     @generations[head] = 1  // It's odd, so that no handle names the head.
   }
 
-  @generations[@slot(handle)] += 1
-  @hidden = proof_only(@hidden.with_key(@slot(handle)))
+  @generations[slot] += 1
+  @hidden = proof_only(@hidden.with_key(slot))
 }
 
 // Brings a hidden item back under the same handle.
@@ -174,8 +180,9 @@ pub fn Arena.restore(edit self, handle: Handle<T>) {
   proved require @is_hidden(handle)
   claim @has(handle) and @keeps_all_but(handle, old self) and @holds_same_items(old self)
 
-  @generations[@slot(handle)] -= 1
-  @hidden = proof_only(@hidden.without(@slot(handle)))
+  slot = @slot(handle)
+  @generations[slot] -= 1
+  @hidden = proof_only(@hidden.without(slot))
 }
 
 // Hides some items, and restores others.
@@ -231,6 +238,9 @@ pub fn Arena.clear(edit self) {
     if (old self).holds(handle) or (old self).has_expired(handle) { @has_expired(handle) }
   }
 
+  // It has all of its room again, until the upper half of the addresses is in use.
+  claim if @last_address <= max_slots { @room() == old @slot_limit - 1 }
+
   last_address = max(@last_address, @origin() + Slot(@slot_count - 1))
   floor = u64(@floor()) + u64(@generations.max() else 0) / 2 * 2 + 2
   base = if floor < floor_limit { floor * per_generation + @origin() } else { u64(last_address) }
@@ -260,6 +270,11 @@ internal spec fn Handle.is_last_in_slot(self) -> Bool { @generation() / 2 + 1 ==
 
 pub spec fn Arena.is_in_use(self, slot: Slot) -> Bool {
   head < slot < @slot_count and (@generations.get(slot) else 0) % 2 == 0
+}
+
+// Whether a handle's address is that of one of the slots that there are now.
+pub spec fn Arena.has_slot_for(self, handle: Handle<T>) -> Bool {
+  @origin() < handle.address() < @origin() + @slot_count
 }
 
 pub spec fn Arena.is_taken(self, slot: Slot) -> Bool { @is_in_use(slot) or @hidden.has(slot) }

@@ -17,7 +17,7 @@ pub type History<T> {
   pub readonly versions: ProofOnly<List<List<Handle<T>>>> = proof_only([[]]),
   // The items that are out of the list, and that a step can bring back.
   pub readonly held: ProofOnly<SpecSet<Handle<T>>> = proof_only(SpecSet<Handle<T>>()),
-  // Every item that has ever been edited.
+  // Every item that has been edited since the history began.
   pub readonly edited: ProofOnly<SpecSet<Handle<T>>> = proof_only(SpecSet<Handle<T>>()),
 }
   claim @undo_count <= @steps.size <= @step_limit
@@ -278,7 +278,7 @@ pub spec fn History.past_after_edit(self) -> [List<Handle<T>>] {
 // Whether this is a list's own history, and is up to date.
 pub spec fn History.is_of(self, list: OrderList<T>) -> Bool {
   @present() == list.items and @holds_hidden_items_of(list) and every handle: Handle<T> {
-    if @edited.has(handle) { list.has_issued(handle) }
+    if @edited.has(handle) { list.has_issued(handle) and list.has_slot_for(handle) }
   }
 }
 

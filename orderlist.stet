@@ -374,7 +374,7 @@ internal fn OrderList.replay(edit self, step: Step<T>, direction: Direction) {
   proved require @items == step.outcome(direction.opposite())
   proved require every handle in step.returning(direction) { @is_hidden(handle) }
   proved require every handle: Handle<T> {
-    if step.edited.has(handle) { @has_issued(handle) }
+    if step.edited.has(handle) { @has_slot_for(handle) }
   }
 
   claim @items == step.outcome(direction) and @holds_same_items(old self)
@@ -467,6 +467,8 @@ pub spec fn OrderList.has_issued(self, handle: Handle<T>) -> Bool {
   @arena.holds(handle) or @has_expired(handle)
 }
 
+pub spec fn OrderList.has_slot_for(self, handle: Handle<T>) -> Bool { @arena.has_slot_for(handle) }
+
 // No value is kept, and every handle that had been used before has expired.
 pub spec fn OrderList.has_left_behind(self, before: OrderList<T>) -> Bool {
   every handle: Handle<T> {
@@ -503,5 +505,7 @@ pub spec fn OrderList.keeps_or_releases(self, handle: Handle<T>, before: OrderLi
 pub spec fn OrderList.keeps_all_but_released(self, before: OrderList<T>) -> Bool {
   @items == before.items
     and @room() >= before.room()
+    and @arena.origin() == before.arena.origin()
+    and @arena.slot_count == before.arena.slot_count
     and every handle: Handle<T> { @keeps_or_releases(handle, before) }
 }

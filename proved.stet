@@ -92,6 +92,20 @@ pub fn remove_then_change(edit list: OrderList<Text>, handle: Handle<Text>, chan
   }
 }
 
+// No item comes back once its list is cleared, however often it's changed and cleared again.
+// A change that's none stands for another clearing.
+pub fn clear_then_change(edit list: OrderList<Text>, handle: Handle<Text>, changes: [Change?]) {
+  proved require list.has_issued(handle)
+  claim not list.has(handle)
+
+  list.clear()
+  for change in changes {
+    invariant list.has_expired(handle)
+
+    if change is some(made) { attempt(edit list, made) } else { list.clear() }
+  }
+}
+
 // A handle finds the value that was inserted, until that item is removed or overwritten.
 pub fn insert_then_change(
   edit list: OrderList<Text>,
@@ -261,7 +275,7 @@ pub fn change_then_undo(
   (undone, redone)
 }
 
-pub type Action = change(Change) | end_step | undo | redo | clear_history
+pub type Action = change(Change) | end_step | undo | redo | clear_history | clear
 
 fn act(edit list: UndoList<Text>, action: Action) {
   match action {
@@ -270,10 +284,12 @@ fn act(edit list: UndoList<Text>, action: Action) {
     :undo => _ = list.undo()
     :redo => _ = list.redo()
     :clear_history => list.clear_history()
+    :clear => list.clear()
   }
 }
 
-// Whatever is removed, undone, redone or forgotten, a handle finds its own value or is refused.
+// Whatever is removed, undone, redone, forgotten or cleared, a handle finds its own value or is
+// refused.
 pub fn insert_then_act(
   edit list: UndoList<Text>,
   value: Text,
