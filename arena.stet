@@ -155,6 +155,12 @@ pub fn Arena.remove(edit self, handle: Handle<T>) fails StaleHandle {
     @room() == (old self).room() + Int(not handle.is_last_in_slot())
   }
 
+  claim if succeeds {
+    every slot: Slot {
+      @is_taken(slot) == ((old self).is_taken(slot) and slot != @slot(handle))
+    }
+  }
+
   if not @has(handle) { fail StaleHandle {} }
   @hide(handle)
   @release(handle)
@@ -297,11 +303,14 @@ pub spec fn Arena.has_expired(self, handle: Handle<T>) -> Bool {
       and not @is_hidden(handle))
 }
 
-// Every other item is present or hidden just as it was before, and no expired one has come back.
+// Every other item is present, hidden or expired just as it was before, and no expired one has come
+// back.
 pub spec fn Arena.keeps_all_but(self, changed: Handle<T>, before: Arena<T>) -> Bool {
   every other: Handle<T> {
     (other == changed
-        or (@has(other) == before.has(other) and @is_hidden(other) == before.is_hidden(other)))
+        or (@has(other) == before.has(other)
+          and @is_hidden(other) == before.is_hidden(other)
+          and @has_expired(other) == before.has_expired(other)))
       and (@has_expired(other) or not before.has_expired(other))
   }
 }

@@ -171,7 +171,8 @@ pub fn OrderList.remove(edit self, handle: Handle<T>) -> T fails StaleHandle {
 
   claim never panics
 
-  @chain.unlink(@slot_of(handle))
+  slot = @slot_of(handle)
+  @chain.unlink(slot)
   spec others = @items.without(at)
   prove every i, item in others {
     @arena.has(item) and @arena.slot(item) == @chain.ring.order[i + 1]
@@ -179,7 +180,7 @@ pub fn OrderList.remove(edit self, handle: Handle<T>) -> T fails StaleHandle {
 
   prove every item in others { item != handle }
   @arena.remove(handle)
-  value = @contents[@arena.slot(handle)].take() else panic("an item has a value")
+  value = @contents[slot].take() else panic("an item has a value")
   prove every item in others { @arena.has(item) }
   @size -= 1
   @items = proof_only(others)

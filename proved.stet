@@ -71,11 +71,17 @@ pub type Change =
 
 // Makes a change, unless the list refuses it.
 fn attempt(edit list: OrderList<Text>, change: Change) {
+  claim every handle: Handle<Text> {
+    (change is :remove(other) | :overwrite(other, _) and other == handle)
+      or (old list).value_of(handle) is none
+      or list.value_of(handle) == (old list).value_of(handle)
+  }
+
   match change {
     :insert(value, place) => _ = list.insert(value, place) catch _ { return }
     :move(handle, place) => list.move(handle, place) catch _ { return }
     :remove(handle) => _ = list.remove(handle) catch _ { return }
-    :overwrite(handle, value) => { list.get(handle) = value } catch _ { return }
+    :overwrite(handle, value) => write_value(edit list, handle, value) catch _ { return }
   }
 }
 
@@ -238,8 +244,15 @@ fn attempt_undoable(edit list: UndoList<Text>, change: Change) {
     :insert(value, place) => _ = list.insert(value, place) catch _ { return }
     :move(handle, place) => list.move(handle, place) catch _ { return }
     :remove(handle) => _ = list.remove(handle) catch _ { return }
-    :overwrite(handle, value) => { list.get(handle) = value } catch _ { return }
+    :overwrite(handle, value) => write_undoable(edit list, handle, value) catch _ { return }
   }
+}
+
+fn write_undoable(edit list: UndoList<Text>, handle: Handle<Text>, value: Text) {
+  claim if fails { identical(list, old list) }
+  claim list.list.keeps_all_but(handle, (old list).list)
+
+  list.get(handle) = value
 }
 
 // Makes some changes in a step of their own, which only begins if one of them is an edit.
@@ -278,6 +291,19 @@ pub fn change_then_undo(
 pub type Action = change(Change) | end_step | undo | redo | clear_history | clear
 
 fn act(edit list: UndoList<Text>, action: Action) {
+  spec before = (old list).list
+
+  claim every handle: Handle<Text> {
+    if before.has_expired(handle) { list.list.has_expired(handle) }
+  }
+
+  claim every handle: Handle<Text> {
+    (action is :change(:overwrite(other, _)) and other == handle)
+      or before.held_value(handle) is none
+      or list.list.has_expired(handle)
+      or list.list.held_value(handle) == before.held_value(handle)
+  }
+
   match action {
     :change(change) => attempt_undoable(edit list, change)
     :end_step => list.end_step()
