@@ -31,6 +31,7 @@ A *place* is `:front`, `:back`, `:before(handle)` or `:after(handle)`.
 | `insert(value, place)` | Adds an item and returns its handle | amortised log n |
 | `move(handle, place)` | Moves an item. Before or after itself, it stays where it is | amortised log n |
 | `remove(handle)` | Removes an item and returns its value | amortised constant |
+| `clear()` | Starts the list afresh: removes every item, and gives the memory back | in proportion to what it has held since it was new or last cleared |
 | `is_before(a, b)` | Says whether a is nearer the front than b | constant |
 | `compare(a, b)` | Says whether a is `:earlier` than b, the `:same` or `:later` | constant |
 | `get(handle)` | Returns the value, which you can change in place | constant |
@@ -39,12 +40,14 @@ A *place* is `:front`, `:back`, `:before(handle)` or `:after(handle)`.
 | `handles()`, `values()` | Iterate from the front | constant for each item |
 | `size`, `is_empty()` | Count the items | constant |
 
-- Given the handle of a removed item, `has` returns false, and every other call fails with `StaleHandle` and changes nothing.
+- Given the handle of an item that was removed or cleared away, `has` returns false, and every other call fails with `StaleHandle` and changes nothing.
 - A handle takes eight bytes, and can be copied, compared with `==` and used as a Map's key. **Use it only with the list that it came from,** or a later copy of that list. In any other, it may name an unrelated item, and the call isn't refused. That includes an earlier copy, so to undo, keep a history (see Undo and redo) and don't go back to a copy.
 - A list holds up to `max_size` items, which is 2^31 - 1. Beyond that, `insert` fails with `Full`.
 - An insert that's refused drops the value that it was given. To keep a value that can't be copied, ask `has` of the neighbour first.
-- An item takes 14 bytes besides its optional value, or 18 once any item has been removed. The first `remove` adds those four bytes to every item, so that one call takes time in proportion to the list. A removed item's memory is reused, but the list never shrinks.
+- An item takes 14 bytes besides its optional value, or 18 once any item has been removed. The first `remove` adds those four bytes to every item, so that one call takes time in proportion to the list. A removed item's memory is reused, but the list only shrinks when it's cleared.
 - A list's room doubles as it grows, so it asks for up to twice the memory that its items need.
+- `clear` is never refused. It drops every value, and leaves the list within 64 KB of a new one, however large it has been. An earlier copy is unaffected.
+- A cleared list never reuses a handle, so in the end it could run out of them. If it never holds more than n items, it keeps its whole capacity for at least about 2^61 / n calls, which is 10^12 for two million items. After that, inserts may fail with `Full` before `max_size`.
 
 ## Undo and redo
 An `UndoList` has all of those calls, and keeps a history of as many steps as you say, which is at least one. Its values have to be ones that can be copied. An `OrderList` keeps no history, and pays nothing for it.
@@ -73,6 +76,7 @@ An *edit* is an insert, a removal, or a move that changes the order. A refused c
 | `redo()` | Repeats the step most recently undone, and says whether there was one | amortised log n for each edit |
 | `undo_count()`, `redo_count()` | Count the steps that can be undone, and redone | constant |
 | `clear_history()` | Forgets every step, and leaves the items as they are | amortised constant |
+| `clear()` | Removes every item and forgets every step. It isn't an edit, and can't be undone. The limit on steps stays | in proportion to the items and edits since it was new or last cleared |
 | `list` | The items as a read-only `OrderList`, to pass to code that takes one | constant |
 
 - An edit forgets every step that could have been redone. If it begins a step beyond your limit, the oldest is forgotten too. Forgetting a step takes time in proportion to its edits, which those edits pay for.
@@ -83,9 +87,9 @@ An *edit* is an insert, a removal, or a move that changes the order. A refused c
 - A copy of a list has its own copy of the history.
 
 ## How it works
-Items carry rising 48-bit labels. A comparison reads the top 16 bits of each, and the rest only if those are equal (labels.stet). A new item takes a label between its neighbours', leaving most of the gap free if it continues a run. When there's none left, the smallest surrounding block of 8^k labels that has at most about n^(k/16) items is relabelled evenly, where n is the most items that the list has held. That comes to at most about 4 log2(n) labels for each insert or move on average, though one call can relabel the whole list. chain.stet has the argument.
+Items carry rising 48-bit labels. A comparison reads the top 16 bits of each, and the rest only if those are equal (labels.stet). A new item takes a label between its neighbours', leaving most of the gap free if it continues a run. When there's none left, the smallest surrounding block of 8^k labels that has at most about n^(k/16) items is relabelled evenly, where n is the most items that the list has held since it was last cleared. That comes to at most about 4 log2(n) labels for each insert or move on average, though one call can relabel the whole list. chain.stet has the argument.
 
-Each item links to the one before it and the second one after it, so a walk loads two items at a time (ring.stet). A handle is a slot and that slot's generation, which no other item ever has (arena.stet).
+Each item links to the one before it and the second one after it, so a walk loads two items at a time (ring.stet). A handle is a slot and that slot's generation, which no other item ever has. Both are counted from a base, and clearing raises that past every handle so far, so it needn't keep anything about the old slots (arena.stet).
 
 An item that can come back is hidden, and keeps its slot and its value. A step records each link and unlink, to repeat them in either direction, and which items it added and removed overall (step.stet). When a step is forgotten, the items that it would have brought back are released (history.stet).
 
@@ -109,15 +113,17 @@ Of an `OrderList`:
 - An item goes exactly where it's inserted or moved, and all the others keep their order.
 - A handle finds its value through any inserts, moves, relabellings and changes to other items. Writing through `get` changes that value and nothing else.
 - Once an item is removed, its handle never names an item again. A call fails with `StaleHandle` exactly when it's given a handle that names none, and a call that fails changes nothing.
-- `insert` fails with `Full` exactly when there's no room. A new list has room for `max_size` items, an insert takes one item's room, and a removal gives it back, unless 2^31 - 1 items have had that room in turn. A removed item's slot is reused before a new one is made.
-- `insert`, `move` and the comparisons always finish. They, `remove`, `get` and the steps of a walk never panic.
+- `clear` leaves no items and no values, and no handle from before it ever names an item again.
+- `insert` fails with `Full` exactly when there's no room. A new list has room for `max_size` items, an insert takes one item's room, and a removal gives it back, unless that room has given out its last handle. That takes 2^31 - 1 items in turn, or at least 2^30 once the list has been cleared. A removed item's slot is reused before a new one is made.
+- `insert`, `move` and the comparisons always finish. They, `remove`, `clear`, `get` and the steps of a walk never panic.
 
 Of an `UndoList`:
-- `insert`, `move` and `remove` give the same order and values as an `OrderList`'s, are refused in the same cases, and change nothing if they are. They and `clear_history` never panic.
+- `insert`, `move` and `remove` give the same order and values as an `OrderList`'s, are refused in the same cases, and change nothing if they are. They, `clear` and `clear_history` never panic.
 - Undoing a step gives exactly the handles that the list had before it, in the same order, and redoing gives those that it had after it. Each returns false just when there's no such step, and then changes nothing. Neither changes any item's value, whether it stays, leaves or comes back. They always finish, and never fail or panic.
-- Whatever is removed, undone, redone or forgotten, a handle finds its own item's value or is refused, and no insert returns a handle that the list has returned before.
+- Whatever is removed, undone, redone, forgotten or cleared, a handle finds its own item's value or is refused, and no insert returns a handle that the list has returned before.
 - After any call, comparing two items agrees with a walk by `handles`.
-- An edit joins the step that has begun, or begins one and forgets just the steps that could be redone, and the oldest if it's at the limit. A move that leaves the order alone leaves the history alone. Clearing forgets every step, and keeps the items and their values.
+- An edit joins the step that has begun, or begins one and forgets just the steps that could be redone, and the oldest if it's at the limit. A move that leaves the order alone leaves the history alone. `clear_history` forgets every step, and keeps the items and their values.
+- `clear` leaves no items, no values and nothing to undo or redo, and keeps the limit on steps.
 - The list keeps the value of an item that's out just while a kept step can bring that item back.
 
 Where the proofs stop:
@@ -131,6 +137,8 @@ Where the proofs stop:
 - That a comparison takes constant time. test/comparison_time.stet fails if one takes over four times as long among a million items as among 16, whether they're spread out, crowded, half removed or just put back by an undo or a redo. The other calls that the table calls constant aren't timed.
 - That inserts and moves write only a logarithmic number of labels on average. chain.stet argues for it, and proves only its premise, that a block's limit at most quadruples from one level to the next. The list counts each label as it writes it, and test/relabelling.sh holds the average so far to about 4 log2(n) + 3 labels a call, under nine ways of crowding one spot or one end. It does so on lists of up to 2^22 items, and on one that has shrunk from that size, where n is its size now. Other tests count them for runs. The labels that are only read, in the search for a block, aren't counted.
 - That a list asks for at most twice the memory that its items have needed. test/memory.stet checks that after every insert and removal, on lists of up to 2^22 items.
+- That `clear` gives the memory back, and how long it takes. The proofs say that one slot is left, but can't see how much room an array keeps. test/clear.stet measures both on lists of two million items.
+- That a cleared list has room for `max_size` items again. It's proved that clearing gives all the room back while no more than half of the handles' addresses have been used, but the 2^61 / n calls that this takes are only worked out by hand. arena.tests tries the limits, and slow/wear.stet, which the gate doesn't run, uses up one slot's handles and then clears the list.
 - That undo and redo take amortised logarithmic time. They place each item with the code that a move uses, but their labels aren't counted. test/undo_scale.stet only limits the time of some large cases.
 - That a history's memory goes by the edits that it keeps, and that a released item's room is reused. test/undo_memory.stet checks that over five million steps, on short and long lists, and for each way of forgetting a step.
 - That changing a value in place isn't an edit, and that an `UndoList`'s other ways of reading match an `OrderList`'s. tests/undo_model.tests runs those and every other call of an `UndoList` against a list that saves its whole order for each step.
