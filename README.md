@@ -114,20 +114,21 @@ Of an `OrderList`:
 - A handle finds its value through any inserts, moves, relabellings and changes to other items. Writing through `get` changes that value and nothing else.
 - Once an item is removed, its handle never names an item again. A call fails with `StaleHandle` exactly when it's given a handle that names none, and a call that fails changes nothing.
 - `clear` leaves no items and no values, and no handle from before it ever names an item again.
-- `insert` fails with `Full` exactly when there's no room. A new list has room for `max_size` items, an insert takes one item's room, and a removal gives it back, unless that room has given out its last handle. That takes 2^31 - 1 items in turn, or at least 2^30 once the list has been cleared. A removed item's slot is reused before a new one is made.
-- `insert`, `move` and the comparisons always finish. They, `remove`, `clear`, `get` and the steps of a walk never panic.
+- `insert` fails with `Full` exactly when there's no room. A new list has room for `max_size` items, and an insert takes one item's room. A removal gives it back, unless that room has run out of handles. Room that has been given back is used first.
+- Inserting, moving, comparing, removing, clearing, `get` and the steps of a walk never panic. The first three always finish.
 
 Of an `UndoList`:
-- `insert`, `move` and `remove` give the same order and values as an `OrderList`'s, are refused in the same cases, and change nothing if they are. They, `clear` and `clear_history` never panic.
+- `insert`, `move` and `remove` give the same order and values as an `OrderList`'s. They're refused just for a stale handle or, for `insert`, a lack of room, and then change nothing. They never panic, and nor do `clear` and `clear_history`.
 - Undoing a step gives exactly the handles that the list had before it, in the same order, and redoing gives those that it had after it. Each returns false just when there's no such step, and then changes nothing. Neither changes any item's value, whether it stays, leaves or comes back. They always finish, and never fail or panic.
 - Whatever is removed, undone, redone, forgotten or cleared, a handle finds its own item's value or is refused, and no insert returns a handle that the list has returned before.
 - After any call, comparing two items agrees with a walk by `handles`.
-- An edit joins the step that has begun, or begins one and forgets just the steps that could be redone, and the oldest if it's at the limit. A move that leaves the order alone leaves the history alone. `clear_history` forgets every step, and keeps the items and their values.
+- An edit joins the step that has begun, or else begins one. Beginning a step forgets those that could be redone, and the oldest if there would be too many, and no others. A move that leaves the order alone leaves the history alone. `clear_history` forgets every step, and keeps the items and their values.
 - `clear` leaves no items, no values and nothing to undo or redo, and keeps the limit on steps.
-- The list keeps the value of an item that's out just while a kept step can bring that item back.
+- An item that's out keeps its value for as long as a kept step can bring it back, and no longer. That doesn't cover a copy of `list`, which keeps such values until it's cleared (see REVIEWS.md).
 
 Where the proofs stop:
 - They set no limit on a call's time.
+- They don't say how much room a list has once it's been cleared, how much an `UndoList` has once it's been edited, or how soon an item's room runs out of handles.
 - They assume that memory doesn't run out.
 - Each call is proved only for the types of value that this package's own programs give it, such as Int and Text. To have it proved for yours, put a claim on your own function that makes the call. proved.stet has the proofs that span several calls.
 - A program that says `must not panic` is rejected if it uses the list. `must only panic explicitly` is accepted, and so is `claim never panics` on a function of yours.
@@ -137,10 +138,11 @@ Where the proofs stop:
 - That a comparison takes constant time. test/comparison_time.stet fails if one takes over four times as long among a million items as among 16, whether they're spread out, crowded, half removed or just put back by an undo or a redo. The other calls that the table calls constant aren't timed.
 - That inserts and moves write only a logarithmic number of labels on average. chain.stet argues for it, and proves only its premise, that a block's limit at most quadruples from one level to the next. The list counts each label as it writes it, and test/relabelling.sh holds the average so far to about 4 log2(n) + 3 labels a call, under nine ways of crowding one spot or one end. It does so on lists of up to 2^22 items, and on one that has shrunk from that size, where n is its size now. Other tests count them for runs. The labels that are only read, in the search for a block, aren't counted.
 - That a list asks for at most twice the memory that its items have needed. test/memory.stet checks that after every insert and removal, on lists of up to 2^22 items.
-- That `clear` gives the memory back, and how long it takes. The proofs say that one slot is left, but can't see how much room an array keeps. test/clear.stet measures both on lists of two million items.
-- That a cleared list has room for `max_size` items again. It's proved that clearing gives all the room back while no more than half of the handles' addresses have been used, but the 2^61 / n calls that this takes are only worked out by hand. arena.tests tries the limits, and slow/wear.stet, which the gate doesn't run, uses up one slot's handles and then clears the list.
+- That `clear` gives the memory back, and how long it takes. test/clear.stet measures both on lists of two million items. The memory goes back to Stet's runtime, which may keep some for reuse, so the process may not shrink as far. About 50 MB has been seen to stay.
+- That a cleared list has room for `max_size` items again, and that one item's room has handles for 2^31 - 1 items in turn, or at least 2^30 once the list has been cleared. arena.tests tries the limits, and slow/wear.stet, which the gate doesn't run, uses up one room's handles and then clears the list. The figure of 2^61 / n calls is only worked out by hand.
 - That undo and redo take amortised logarithmic time. They place each item with the code that a move uses, but their labels aren't counted. test/undo_scale.stet only limits the time of some large cases.
-- That a history's memory goes by the edits that it keeps, and that a released item's room is reused. test/undo_memory.stet checks that over five million steps, on short and long lists, and for each way of forgetting a step.
+- That a history's memory goes by the edits that it keeps. test/undo_memory.stet checks that over five million steps, on short and long lists, and for each way of forgetting a step.
+- That an `UndoList` is only full when its items, and those that can come back, have taken all of its room. undolist.tests checks that on lists with little room.
 - That changing a value in place isn't an edit, and that an `UndoList`'s other ways of reading match an `OrderList`'s. tests/undo_model.tests runs those and every other call of an `UndoList` against a list that saves its whole order for each step.
 - Values of other types. Generated steps also run every call against a plain list, and test/loads.stet checks the answers of both benchmarks on lists of their full size.
 
