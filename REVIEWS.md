@@ -56,3 +56,46 @@ names the next one inserted.
 - Two slips at once in a scratch copy, which `stet prove` passed: `floor_limit` raised to
   0xffff_0000, and `Arena.clear` counting every address up to its limit as used. So neither a
   slot's 2^30 items nor a cleared list's room is proved in the way that README.md said.
+
+## 2027-01-07, a second review, at 49a387d
+No new bug was found. The bug above is still open: its snapshot again took 42 MB.
+
+### For the owner to decide
+- **May a list keep the room that its forgotten steps needed?** In an `UndoList<Int>` of 100 steps,
+  insert 50,000 numbers in one step and remove them in the next. Do that 50 times, and call
+  `clear_history`. The list is empty, has no steps and never had over 50,000 items, but takes
+  126 MB. The same edits leave 2 MB in an `OrderList`, or with a limit of one step. Only `clear`
+  frees it, and that would remove a drawing's shapes too. Rule 8 of NOTES.md says that a history
+  adds no memory for forgotten steps. It isn't counted as a bug, since the room is that of items
+  that could once come back, and README.md says that a list only shrinks when it's cleared. If that
+  stands, rule 8 should say that its "items" include those.
+- **Does "values of any type" include a type that says `must finish`?** With
+  `unique type Hold { n: Int } must finish`, `OrderList<Hold>.new()` doesn't compile. That fits a
+  list whose `clear` and refused inserts drop values, and nothing is lost. But SPEC.md and
+  README.md give no exception.
+
+### What was tried
+- Lists of just over 2^29 and 2^30 items, built at both ends and at one crowded spot. A walk met
+  every item, and each compared rightly with the next. The larger took 95 s and 15 GB, and
+  `max_size` itself needs more memory than there was.
+- 3,000 random runs that copied an `UndoList` at any moment, even within a step or after an undo,
+  and held each of about 48,000 lists to its own model. Copies of `list` were edited and cleared
+  too. Order, values, counts and old handles agreed.
+- Crowding just inside an end and then going past it, in 30 ways at each of six sizes up to 2^19.
+  A move wrote at most 17 labels on average, where the bound is 76. Undoing and redoing those
+  moves, whose labels no test counts, wrote at most 9.
+- The calls that README.md calls constant and no test times. They were as fast with a million
+  items, or with values of 4 MB, as with 16 small ones.
+- Times for inserts and removals within a step at 440 sizes, around those at which a Set may grow,
+  for removing items at fixed strides, and for limits of 1 to 2^63 - 1 steps. None took over 250 ns
+  on average.
+- A step's memory, for 1 to 33 edits of each kind. It was at most 1.6 times README.md's usual
+  figure, just after its room had doubled.
+- Values with a cleanup, which ran once and at the right call. Also borrowed values in an
+  `UndoList`, values that hold handles, arrays of 4 MB, removing a group nested a million deep, and
+  a list that's a constant.
+- Changing an `UndoList` through `list` or `size`, using the internal calls, and editing during a
+  walk. The compiler refused each.
+- The package's tests as JavaScript and as Wasm, which passed. In a program that used `stet add`,
+  `stet prove deps` passed without the saved proofs. So did `must only panic explicitly`, and
+  `claim never panics` on calls to an `UndoList` of records and an `OrderList` of unique values.
