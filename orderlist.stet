@@ -42,9 +42,9 @@ pub type OrderList<T> {
   // If the values were inside the arena, it would stop a type that wraps a list from offering
   // `get`.
   where arena.slot_count == chain.ring.slot_count() and arena.slot_count == contents.size
-  // A value is kept just while its item is in the list or hidden.
+  // A value is kept just while its item is in the list, so that a copy of the list has no others.
   claim every slot: Slot {
-    if slot < @contents.size { (@contents[slot] is not none) == @arena.is_taken(slot) }
+    if slot < @contents.size { (@contents[slot] is not none) == @arena.is_in_use(slot) }
   }
   claim @items.size == @size and @chain.ring.order.size == @size + 1
   claim every i, item in @items {
