@@ -191,35 +191,6 @@ pub fn Arena.restore(edit self, handle: Handle<T>) {
   @hidden = proof_only(@hidden.without(slot))
 }
 
-// Hides some items, and restores others.
-pub fn Arena.exchange(edit self, leaving: Set<Handle<T>>, returning: Set<Handle<T>>) {
-  proved require every handle in leaving { @has(handle) }
-  proved require every handle in returning { @is_hidden(handle) }
-  claim @holds_same_items(old self)
-  claim every handle: Handle<T> {
-    @has(handle) == (returning.has(handle) or ((old self).has(handle) and not leaving.has(handle)))
-  }
-
-  for handle in leaving {
-    invariant @holds_same_items(old self)
-    invariant every other: Handle<T> {
-      @has(other) == ((old self).has(other) and (_rest.has(other) or not leaving.has(other)))
-    }
-
-    @hide(handle)
-  }
-
-  spec staying = self
-  for handle in returning {
-    invariant @holds_same_items(old self)
-    invariant every other: Handle<T> {
-      @has(other) == (staying.has(other) or (returning.has(other) and not _rest.has(other)))
-    }
-
-    @restore(handle)
-  }
-}
-
 // Takes a hidden item out for good, and frees its slot.
 pub inline fn Arena.release(edit self, handle: Handle<T>) {
   proved require @is_hidden(handle)

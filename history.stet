@@ -1,6 +1,7 @@
 // The steps that a list can undo and redo. It decides when a step begins and when one is forgotten,
 // and releases the items that only a forgotten step could have brought back.
 import ./arena { Address, Handle }
+import ./contents { value_among }
 import ./orderlist { OrderList }
 import ./step { Step, is_anchored, lacking }
 
@@ -15,8 +16,8 @@ pub type History<T> {
   pub readonly is_step_open: Bool = false,  // Whether the next edit joins the last step.
   // The list's items before the oldest step, and then after each step.
   pub readonly versions: ProofOnly<List<List<Handle<T>>>> = proof_only([[]]),
-  // The items that are out of the list, and that a step can bring back.
-  pub readonly held: ProofOnly<SpecSet<Handle<T>>> = proof_only(SpecSet<Handle<T>>()),
+  // The items that are out of the list and that a step can bring back, with their values.
+  pub readonly held: ProofOnly<SpecMap<Handle<T>, T>> = proof_only(SpecMap<Handle<T>, T>()),
   // Every item that has been edited since the history began.
   pub readonly edited: ProofOnly<SpecSet<Handle<T>>> = proof_only(SpecSet<Handle<T>>()),
 }
@@ -42,12 +43,32 @@ pub type History<T> {
       any i, step in @steps.items() { brings_back(step, i < @undo_count, handle) }
     }
   }
+  // A step has the values of just the items that it would bring back.
+  claim every i, step in @steps.items() {
+    if i < @undo_count {
+      are_values_of(step.values, step.removed, @held)
+    } else {
+      are_values_of(step.values, step.inserted, @held)
+    }
+  }
   claim every j in 0..@steps.size {
     every i in 0..j { can_precede(@steps.items()[i], @steps.items()[j]) }
   }
 
 spec fn brings_back<T>(step: Step<T>, is_done: Bool, handle: Handle<T>) -> Bool {
   if is_done { step.removed.has(handle) } else { step.inserted.has(handle) }
+}
+
+spec fn are_values_of<T>(
+  values: [T],
+  handles: Set<Handle<T>>,
+  held: SpecMap<Handle<T>, T>,
+) -> Bool {
+  values.size == handles.size and every handle: Handle<T> {
+    if handles.has(handle) {
+      identical(held.get(handle), value_among(values, handles, handle))
+    }
+  }
 }
 
 // An item is inserted once, and then removed once, so no two steps ever hold the same one.
@@ -71,6 +92,7 @@ pub fn History.open_step(edit self, edit list: OrderList<T>) {
   claim @holds_hidden_items_of(list) and list.keeps_all_but_released(old list)
   claim @is_step_open and @versions == (old self).past_after_edit() + [(old self).present()]
   claim @step_limit == old @step_limit and identical(@edited, old @edited)
+  claim @keeps_values(old self)
 
   if @is_step_open { return }
   @forget_undone(edit list)
@@ -112,24 +134,35 @@ pub fn History.record_move(
   @edited = proof_only(@edited.with_key(handle))
 }
 
-// Returns whether a step can bring the item back.
-pub fn History.record_removal(edit self, handle: Handle<T>, anchor: Address) -> Bool {
+// Returns whether a step can bring the item back. If so, that step keeps a copy of the value.
+pub fn History.record_removal<T: Copy>(
+  edit self,
+  handle: Handle<T>,
+  anchor: Address,
+  value: T,
+) -> Bool {
+  from value
+
   spec items = lacking((old self).present(), handle)
 
   proved require @is_step_open and is_anchored(@present(), handle, anchor) and not @held.has(handle)
   claim @extends(old self, handle, items)
-  claim identical(@held, if result { (old @held).with_key(handle) } else { old @held })
+  claim identical(@held, if result { (old @held).with_entry(handle, value) } else { old @held })
 
-  can_return = @steps[@undo_count - 1].record_removal(handle, anchor)
+  can_return = @steps[@undo_count - 1].record_removal(handle, anchor, value)
   @versions = proof_only(@versions.with_item_at(@undo_count, items))
   @edited = proof_only(@edited.with_key(handle))
-  @held = proof_only(if can_return { @held.with_key(handle) } else { @held })
+  @held = proof_only(if can_return { @held.with_entry(handle, value) } else { @held })
   can_return
 }
 
 pub fn History.undo(edit self, edit list: OrderList<T>) -> Bool {
   proved require @is_of(list)
   claim @is_of(list) and list.holds_same_items(old list)
+  claim every handle: Handle<T> {
+    identical(@value_of(handle, list), (old self).value_of(handle, old list))
+  }
+
   claim result == (old @undo_count > 0)
   claim if result {
     @undo_count == old @undo_count - 1 and not @is_step_open
@@ -138,9 +171,9 @@ pub fn History.undo(edit self, edit list: OrderList<T>) -> Bool {
   }
 
   if @undo_count == 0 { return false }
-  step = @steps[@undo_count - 1]
-  list.replay(step, :undo)
-  @held = proof_only(exchanged(@held, step.removed, step.inserted))
+  edit step = @steps[@undo_count - 1]
+  @held = proof_only(exchanged(@held, step.removed, step.inserted, list))
+  list.replay(edit step, :undo)
   @undo_count -= 1
   @is_step_open = false
   true
@@ -149,6 +182,10 @@ pub fn History.undo(edit self, edit list: OrderList<T>) -> Bool {
 pub fn History.redo(edit self, edit list: OrderList<T>) -> Bool {
   proved require @is_of(list)
   claim @is_of(list) and list.holds_same_items(old list)
+  claim every handle: Handle<T> {
+    identical(@value_of(handle, list), (old self).value_of(handle, old list))
+  }
+
   claim result == ((old self).redo_count() > 0)
   claim if result {
     @undo_count == old @undo_count + 1 and not @is_step_open
@@ -157,9 +194,9 @@ pub fn History.redo(edit self, edit list: OrderList<T>) -> Bool {
   }
 
   if @redo_count() == 0 { return false }
-  step = @steps[@undo_count]
-  list.replay(step, :redo)
-  @held = proof_only(exchanged(@held, step.inserted, step.removed))
+  edit step = @steps[@undo_count]
+  @held = proof_only(exchanged(@held, step.inserted, step.removed, list))
+  list.replay(edit step, :redo)
   @undo_count += 1
   true
 }
@@ -207,11 +244,11 @@ fn History.free_spare_room(edit self) {
 fn History.forget_undone(edit self, edit list: OrderList<T>) {
   proved require @holds_hidden_items_of(list)
   claim @holds_hidden_items_of(list) and list.keeps_all_but_released(old list)
-  claim @versions == (old @versions)[..@undo_count + 1]
+  claim @versions == (old @versions)[..@undo_count + 1] and @keeps_values(old self)
 
   while @redo_count() > 0 {
     invariant @holds_hidden_items_of(list) and list.keeps_all_but_released(old list)
-    invariant @versions.is_prefix_of(old @versions)
+    invariant @versions.is_prefix_of(old @versions) and @keeps_values(old self)
     decreases @steps.size
 
     @forget_newest(edit list)
@@ -222,12 +259,12 @@ fn History.forget_undone(edit self, edit list: OrderList<T>) {
 fn History.forget_newest(edit self, edit list: OrderList<T>) {
   proved require @holds_hidden_items_of(list) and @redo_count() > 0
   claim @holds_hidden_items_of(list) and list.keeps_all_but_released(old list)
-  claim @versions == (old @versions)[..old @steps.size]
+  claim @versions == (old @versions)[..old @steps.size] and @keeps_values(old self)
 
   step = @steps.pop_back() else panic("there's a step to redo")
   release_all(edit list, step.inserted)
   @versions = proof_only(@versions[..@steps.size + 1])
-  @held = proof_only(@held.filter(handle => not step.inserted.has(handle)))
+  @held = proof_only(@held.filter((handle, _) => not step.inserted.has(handle)))
 }
 
 // Forgets the step that would be undone last.
@@ -235,12 +272,13 @@ fn History.forget_oldest(edit self, edit list: OrderList<T>) {
   proved require @holds_hidden_items_of(list) and @undo_count > 0 and not @is_step_open
   claim @holds_hidden_items_of(list) and list.keeps_all_but_released(old list)
   claim @versions == (old @versions)[1..] and @undo_count == old @undo_count - 1
+  claim @keeps_values(old self)
 
   step = @steps.pop_front() else panic("there's a step to undo")
   @undo_count -= 1
   release_all(edit list, step.removed)
   @versions = proof_only(@versions[1..])
-  @held = proof_only(@held.filter(handle => not step.removed.has(handle)))
+  @held = proof_only(@held.filter((handle, _) => not step.removed.has(handle)))
 }
 
 fn release_all<T>(edit list: OrderList<T>, handles: Set<Handle<T>>) {
@@ -286,6 +324,18 @@ pub spec fn History.holds_hidden_items_of(self, list: OrderList<T>) -> Bool {
   every handle: Handle<T> { @held.has(handle) == list.is_hidden(handle) }
 }
 
+// An item's value, whether it's in the list or a step holds it.
+pub spec fn History.value_of(self, handle: Handle<T>, list: OrderList<T>) -> T? {
+  if @held.has(handle) { @held.get(handle) } else { list.value_of(handle) }
+}
+
+// Each item that's still held has the value that it had earlier.
+pub spec fn History.keeps_values(self, earlier: History<T>) -> Bool {
+  every handle: Handle<T> {
+    if @held.has(handle) { identical(@held.get(handle), earlier.held.get(handle)) }
+  }
+}
+
 // Whether the open step has gained one edit, to this item, which left the list with these items.
 pub spec fn History.extends(
   self,
@@ -297,14 +347,46 @@ pub spec fn History.extends(
     and identical(@edited, earlier.edited.with_key(handle))
 }
 
+// What's held once some items have come back, and others have left this list with their values.
 spec fn exchanged<T>(
-  held: SpecSet<Handle<T>>,
+  held: SpecMap<Handle<T>, T>,
   returning: Set<Handle<T>>,
   leaving: Set<Handle<T>>,
-) -> SpecSet<Handle<T>> {
+  list: OrderList<T>,
+) -> SpecMap<Handle<T>, T> {
   claim every handle: Handle<T> {
-    result.has(handle) == (leaving.has(handle) or (held.has(handle) and not returning.has(handle)))
+    identical(
+      result.get(handle),
+      if leaving.has(handle) {
+        list.value_of(handle)
+      } else if returning.has(handle) {
+        none
+      } else {
+        held.get(handle)
+      },
+    )
   }
 
-  held.difference(SpecSet.of(returning.keys())).union(SpecSet.of(leaving.keys()))
+  with_values(held.filter((handle, _) => not returning.has(handle)), leaving.keys(), list)
+}
+
+spec fn with_values<T>(
+  held: SpecMap<Handle<T>, T>,
+  handles: [Handle<T>],
+  list: OrderList<T>,
+) -> SpecMap<Handle<T>, T> {
+  claim every handle: Handle<T> {
+    identical(
+      result.get(handle),
+      if handles.has(handle) { list.value_of(handle) } else { held.get(handle) },
+    )
+  }
+
+  last = handles.last() else return held
+  others = with_values(held, handles[..handles.size - 1], list)
+  if list.value_of(last) is some(value) {
+    others.with_entry(last, value)
+  } else {
+    others.without(last)
+  }
 }

@@ -9,6 +9,7 @@ pub module
 
 import ./arena { Address, Arena }
 import ./chain { Chain }
+import ./contents { hide, hide_all, restore_all, value_among }
 import ./history
 import ./ring { Cursor, Slot, head, max_slots }
 import ./step { Direction, Step, front_anchor, is_anchored }
@@ -324,6 +325,7 @@ pub Values<T> is Iterator {
     claim never panics
 
     slot = try @handles.next_slot()
+    prove list.arena.has(left[0]) and list.arena.slot(left[0]) == slot
     @handles.list.value_at(slot)
   }
 }
@@ -339,12 +341,12 @@ internal fn OrderList.anchor_of(self, handle: Handle<T>) -> Address fails StaleH
   if slot == head { front_anchor } else { @arena.origin() + slot }
 }
 
-// Takes an item out of the list, but keeps its value and its room so that it can come back.
-internal fn OrderList.hide(edit self, handle: Handle<T>) {
+// Takes an item out of the list and returns its value, but keeps its room so that it can come back.
+internal fn OrderList.hide(edit self, handle: Handle<T>) -> T {
   spec at = (old self).position(handle)
 
   proved require @has(handle)
-  claim @items == (old @items).without(at)
+  claim @items == (old @items).without(at) and identical(some(result), (old self).value_of(handle))
   claim @is_hidden(handle) and @keeps_all_but(handle, old self) and @holds_same_items(old self)
 
   @chain.unlink(@arena.slot(handle))
@@ -354,37 +356,67 @@ internal fn OrderList.hide(edit self, handle: Handle<T>) {
   }
 
   prove every item in others { item != handle }
-  @arena.hide(handle)
+  value = hide(edit @arena, edit @contents, handle)
   prove every item in others { @arena.has(item) }
   @size -= 1
   @items = proof_only(others)
+  value
 }
 
-// Gives up a hidden item for good, and drops its value.
+// Gives up a hidden item for good, and frees its room.
 internal fn OrderList.release(edit self, handle: Handle<T>) {
   proved require @is_hidden(handle)
   claim @items == old @items and @has_expired(handle) and @keeps_all_but(handle, old self)
   claim @room() == (old self).room() + Int(not handle.is_last_in_slot())
 
   @arena.release(handle)
-  @contents[@arena.slot(handle)] = none
 }
 
-// Undoes a step that led to the list's present order, or redoes one that began with it.
-internal fn OrderList.replay(edit self, step: Step<T>, direction: Direction) {
+// Undoes a step that led to the list's present order, or redoes one that began with it. The
+// step gives up the values of the items that come back, and gets those of the ones that leave.
+internal fn OrderList.replay(edit self, edit step: Step<T>, direction: Direction) {
   proved require @items == step.outcome(direction.opposite())
   proved require every handle in step.returning(direction) { @is_hidden(handle) }
+  proved require step.values.size == step.returning(direction).size
   proved require every handle: Handle<T> {
     if step.edited.has(handle) { @has_slot_for(handle) }
   }
 
   claim @items == step.outcome(direction) and @holds_same_items(old self)
+  claim step.values.size == step.leaving(direction).size
+  claim every handle: Handle<T> {
+    if step.leaving(direction).has(handle) {
+      identical(
+        value_among(step.values, step.leaving(direction), handle),
+        (old self).value_of(handle),
+      )
+    } else if step.returning(direction).has(handle) {
+      identical(@value_of(handle), value_among(old step.values, step.returning(direction), handle))
+    } else {
+      identical(@value_of(handle), (old self).value_of(handle))
+    }
+  }
+
   claim terminates
   claim never panics
 
+  prove every handle: Handle<T> { @arena.has(handle) == @items.has(handle) }
+  prove every handle: Handle<T> {
+    step.leaving(direction).has(handle)
+      == (@items.has(handle) and not step.outcome(direction).has(handle))
+  }
+
+  prove every handle: Handle<T> {
+    step.returning(direction).has(handle)
+      == (step.outcome(direction).has(handle) and not @items.has(handle))
+  }
+
   step.reorder(edit @chain, @arena.origin(), direction)
-  @arena.exchange(step.leaving(direction), step.returning(direction))
+  leaving_values = hide_all(edit @arena, edit @contents, step.leaving(direction))
+  returning_values = step.exchange_values(leaving_values)
+  restore_all(edit @arena, edit @contents, step.returning(direction), returning_values)
   @items = proof_only(step.outcome(direction))
+  prove every handle: Handle<T> { @arena.has(handle) == @items.has(handle) }
   proof pigeonhole_in_range(@chain.ring.order, slot => Int(slot), 0, max_slots)
   @size += step.returning(direction).size - step.leaving(direction).size
 }
@@ -455,13 +487,8 @@ pub spec fn OrderList.is_full(self) -> Bool { @room() == 0 }
 // Whether a handle is too old to name an item.
 pub spec fn OrderList.has_expired(self, handle: Handle<T>) -> Bool { @arena.has_expired(handle) }
 
-// Whether an item is out of the list but can come back, as it only can in an UndoList.
+// Whether an item is out of the list but has kept its room. Only an UndoList can bring it back.
 pub spec fn OrderList.is_hidden(self, handle: Handle<T>) -> Bool { @arena.is_hidden(handle) }
-
-// The value of an item that's in the list or hidden.
-pub spec fn OrderList.held_value(self, handle: Handle<T>) -> T? {
-  if @arena.holds(handle) { @contents[@arena.slot(handle)] } else { none }
-}
 
 // Whether a handle has been used, so that no insert will return it again.
 pub spec fn OrderList.has_issued(self, handle: Handle<T>) -> Bool {
@@ -477,16 +504,16 @@ pub spec fn OrderList.has_left_behind(self, before: OrderList<T>) -> Bool {
   }
 }
 
-// No item has been added, released or given another value, though some may have left or come back.
+// No item has been added or released, though some may have left or come back.
 pub spec fn OrderList.holds_same_items(self, before: OrderList<T>) -> Bool {
-  @arena.holds_same_items(before.arena) and identical(@contents, before.contents)
+  @arena.holds_same_items(before.arena)
 }
 
 // Every other item is in the list or hidden just as it was before, with the same value, and no
 // expired handle has come back.
 pub spec fn OrderList.keeps_all_but(self, changed: Handle<T>, before: OrderList<T>) -> Bool {
   @arena.keeps_all_but(changed, before.arena) and every other: Handle<T> {
-    other == changed or identical(@held_value(other), before.held_value(other))
+    other == changed or identical(@value_of(other), before.value_of(other))
   }
 }
 
@@ -498,7 +525,7 @@ pub spec fn OrderList.keeps_or_releases(self, handle: Handle<T>, before: OrderLi
     not before.has_expired(handle)
       and @arena.has(handle) == before.arena.has(handle)
       and @is_hidden(handle) == before.is_hidden(handle)
-      and identical(@held_value(handle), before.held_value(handle))
+      and identical(@value_of(handle), before.value_of(handle))
   }
 }
 

@@ -250,7 +250,7 @@ fn attempt_undoable(edit list: UndoList<Text>, change: Change) {
 
 fn write_undoable(edit list: UndoList<Text>, handle: Handle<Text>, value: Text) {
   claim if fails { identical(list, old list) }
-  claim list.list.keeps_all_but(handle, (old list).list)
+  claim list.list.keeps_all_but(handle, (old list).list) and list.keeps_all_but(handle, old list)
 
   list.get(handle) = value
 }
@@ -291,17 +291,15 @@ pub fn change_then_undo(
 pub type Action = change(Change) | end_step | undo | redo | clear_history | clear
 
 fn act(edit list: UndoList<Text>, action: Action) {
-  spec before = (old list).list
-
   claim every handle: Handle<Text> {
-    if before.has_expired(handle) { list.list.has_expired(handle) }
+    if (old list).list.has_expired(handle) { list.list.has_expired(handle) }
   }
 
   claim every handle: Handle<Text> {
     (action is :change(:overwrite(other, _)) and other == handle)
-      or before.held_value(handle) is none
+      or (old list).held_value(handle) is none
       or list.list.has_expired(handle)
-      or list.list.held_value(handle) == before.held_value(handle)
+      or list.held_value(handle) == (old list).held_value(handle)
   }
 
   match action {
@@ -326,7 +324,7 @@ pub fn insert_then_act(
 
   handle = list.insert(value, place)
   for action in actions {
-    invariant list.list.has_expired(handle) or list.list.held_value(handle) == some(value)
+    invariant list.list.has_expired(handle) or list.held_value(handle) == some(value)
 
     if action is :change(:overwrite(other, _)) and other == handle { continue }
     act(edit list, action)

@@ -1,10 +1,13 @@
-// A step of a list's history: what its edits did to the chain, and which items came and went.
+// A step of a list's history: what its edits did to the chain, and which items came and went. It
+// holds the values of those that it would bring back.
 //
-// The two are kept apart so that an item that's inserted and removed in one step needn't be kept.
-// Other edits may have been made beside it, but repeating those needs only its slot in the chain.
-// That's free whenever they're repeated, even if the arena has since put another value there.
+// The splices and the items are kept apart so that an item that's inserted and removed in one step
+// needn't be kept. Other edits may have been made beside it, but repeating those needs only its
+// slot in the chain. That's free whenever they're repeated, even if the arena has since put another
+// value there.
 import ./arena { Address, Handle }
 import ./chain { Chain }
+import ./contents { value_among }
 import ./ring { Slot, head }
 
 pub type Direction = undo | redo
@@ -35,6 +38,8 @@ pub type Step<T> {
   splices: List<Splice<T>>,
   pub readonly inserted: Set<Handle<T>>,  // The items that are there after it, but not before.
   pub readonly removed: Set<Handle<T>>,   // The items that are there before it, but not after.
+  // The values of `removed` while the step is done, or else of `inserted`, in that set's order.
+  pub readonly values: List<T>,
   pub readonly before: ProofOnly<List<Handle<T>>>,
   pub readonly after: ProofOnly<List<Handle<T>>>,
   pub readonly edited: ProofOnly<SpecSet<Handle<T>>>,
@@ -65,11 +70,13 @@ pub spec fn Step.outcome(self, direction: Direction) -> [Handle<T>] {
 pub fn Step.new(items: ProofOnly<List<Handle<T>>>) -> Step<T> {
   claim result.before == items and result.after == items
   claim result.inserted.is_empty() and result.removed.is_empty() and result.edited.is_empty()
+  claim result.values.is_empty()
 
   Step {
     splices: [],
     inserted: Set(),
     removed: Set(),
+    values: [],
     before: items,
     after: items,
     edited: proof_only(SpecSet<Handle<T>>()),
@@ -85,7 +92,7 @@ pub fn Step.record_insert(
 ) {
   proved require is_anchored(items, handle, anchor) and lacking(items, handle) == @after
   proved require not @before.has(handle)
-  claim @after == items and @extends(old self, handle)
+  claim @after == items and @extends(old self, handle) and identical(@removed, old @removed)
 
   proof lacks_only(items, handle, anchor)
   @splices.push(Splice.new(handle, anchor, is_link: true, linked: items))
@@ -114,11 +121,28 @@ pub fn Step.record_move(
   @edited = proof_only(@edited.with_key(handle))
 }
 
-// Returns whether undoing the step would bring the item back.
-pub fn Step.record_removal(edit self, handle: Handle<T>, anchor: Address) -> Bool {
-  proved require is_anchored(@after, handle, anchor)
+// Returns whether undoing the step would bring the item back. If so, it keeps a copy of the value.
+pub fn Step.record_removal<T: Copy>(
+  edit self,
+  handle: Handle<T>,
+  anchor: Address,
+  value: T,
+) -> Bool {
+  from value
+
+  proved require is_anchored(@after, handle, anchor) and @values.size == @removed.size
   claim @after == lacking(old @after, handle) and @extends(old self, handle)
   claim result == @before.has(handle) and not @after.has(handle)
+  claim if result {
+    @values.size == @removed.size and every other: Handle<T> {
+      identical(
+        value_among(@values, @removed, other),
+        if other == handle { some(value) } else { value_among(old @values, old @removed, other) },
+      )
+    }
+  } else {
+    identical(@removed, old @removed) and identical(@values, old @values)
+  }
 
   proof lacks_only(@after, handle, anchor)
   @splices.push(Splice.new(handle, anchor, is_link: false, linked: @after))
@@ -126,7 +150,13 @@ pub fn Step.record_removal(edit self, handle: Handle<T>, anchor: Address) -> Boo
   @edited = proof_only(@edited.with_key(handle))
   if @inserted.swap_remove(handle) { return false }
   @removed.add(handle)
+  @values.push(value)
   true
+}
+
+// Takes the values of the items that are leaving, and returns those of the ones that come back.
+pub fn Step.exchange_values(edit self, take leaving: List<T>) -> List<T> {
+  replace(edit @values, leaving)
 }
 
 // The items that leave the list when the step is undone or redone.

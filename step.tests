@@ -19,13 +19,13 @@ fn Recording.move(edit self, handle: Handle<Text>, place: Place<Text>) {
 }
 
 fn Recording.remove(edit self, handle: Handle<Text>) {
-  can_return = @step.record_removal(handle, @list.anchor_of(handle))
-  @list.hide(handle)
+  can_return = @step.record_removal(handle, @list.anchor_of(handle), @list.get(handle))
+  _ = @list.hide(handle)
   if not can_return { @list.release(handle) }
 }
 
 fn Recording.replay(edit self, direction: Direction) -> List<Handle<Text>> {
-  @list.replay(@step, direction)
+  @list.replay(edit @step, direction)
   expect @list.size == @list.handles().count()
   @list.handles().list()
 }

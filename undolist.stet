@@ -10,7 +10,9 @@ import ./step { lacking }
 
 // A removal both returns a value and keeps it, so the values have to be ones that can be copied.
 pub type UndoList<T: Copy> {
-  pub readonly list: OrderList<T>,  // The items as they are now, for code that only reads a list.
+  // The items as they are now, to read or to copy. The values of those that are out are in the
+  // history, so that a copy doesn't get them.
+  pub readonly list: OrderList<T>,
   history: History<T>,
   pub readonly size: Size,
 }
@@ -83,7 +85,7 @@ pub fn UndoList.move(edit self, handle: Handle<T>, place: Place<T>) fails StaleH
     @has_recorded_edit(old self)
   }
 
-  claim every item: Handle<T> { @list.keeps_or_releases(item, before) }
+  claim every item: Handle<T> { @keeps_or_releases(item, old self) }
   claim never panics
 
   old_anchor = @list.anchor_of(handle)
@@ -101,10 +103,13 @@ pub fn UndoList.move(edit self, handle: Handle<T>, place: Place<T>) fails StaleH
   @history.record_move(handle, old_anchor, new_anchor, @list.items)
   prove @history.present() == @list.items
   prove @list.has_issued(handle)
+  prove @list.has_slot_for(handle)
+  prove @history.holds_hidden_items_of(@list)
+  prove @history.is_of(@list)
 }
 
-// Removes an item and returns its value, in amortised constant time. The list keeps a copy for as
-// long as a step can bring the item back.
+// Removes an item and returns its value, in amortised constant time. The history keeps a copy for
+// as long as a step can bring the item back.
 pub fn UndoList.remove(edit self, handle: Handle<T>) -> T fails StaleHandle {
   spec before = old @list
 
@@ -113,7 +118,7 @@ pub fn UndoList.remove(edit self, handle: Handle<T>) -> T fails StaleHandle {
   claim if succeeds { @list.items == before.items.without(before.position(handle)) }
   claim if succeeds { identical(some(result), before.value_of(handle)) }
   claim if succeeds {
-    @list.has_expired(handle) or identical(@list.held_value(handle), some(result))
+    @list.has_expired(handle) or identical(@held_value(handle), some(result))
   }
 
   claim if succeeds {
@@ -124,19 +129,16 @@ pub fn UndoList.remove(edit self, handle: Handle<T>) -> T fails StaleHandle {
 
   anchor = @list.anchor_of(handle)
   @history.open_step(edit @list)
-  can_return = @history.record_removal(handle, anchor)
+  can_return = @history.record_removal(handle, anchor, @list.get(handle))
   @size -= 1
-  if not can_return { return @list.remove(handle) }
-
-  value = copy @list.get(handle)
-  @list.hide(handle)
-  value
+  if can_return { @list.hide(handle) } else { @list.remove(handle) }
 }
 
 // Ends the step that has begun, if any, so that the next edit begins another.
 pub fn UndoList.end_step(edit self) {
   claim not @is_step_open() and @keeps_steps(old self)
   claim @undo_count() == (old self).undo_count() and identical(@list, old @list)
+  claim @holds_same_items(old self)
 
   @history.end_step()
 }
@@ -152,7 +154,7 @@ pub fn UndoList.undo(edit self) -> Bool {
   }
 
   claim @keeps_steps(old self) and @list.items == @versions()[@undo_count()]
-  claim @list.holds_same_items(old @list)
+  claim @holds_same_items(old self)
   claim terminates
   claim never panics
 
@@ -172,7 +174,7 @@ pub fn UndoList.redo(edit self) -> Bool {
   }
 
   claim @keeps_steps(old self) and @list.items == @versions()[@undo_count()]
-  claim @list.holds_same_items(old @list)
+  claim @holds_same_items(old self)
   claim terminates
   claim never panics
 
@@ -251,6 +253,9 @@ pub spec fn UndoList.versions(self) -> [List<Handle<T>>] { @history.versions }
 
 pub spec fn UndoList.step_limit(self) -> Int { @history.step_limit }
 
+// The value of an item that's in the list, or that a step can bring back.
+pub spec fn UndoList.held_value(self, handle: Handle<T>) -> T? { @history.value_of(handle, @list) }
+
 // Whether the next edit joins the last step.
 pub spec fn UndoList.is_step_open(self) -> Bool { @history.is_step_open }
 
@@ -268,7 +273,17 @@ pub spec fn UndoList.has_recorded_edit(self, before: UndoList<T>) -> Bool {
 
 // Every other item is just as it was before, unless it was hidden and has now been released.
 pub spec fn UndoList.keeps_all_but(self, changed: Handle<T>, before: UndoList<T>) -> Bool {
-  every other: Handle<T> {
-    other == changed or @list.keeps_or_releases(other, before.list)
-  }
+  every other: Handle<T> { other == changed or @keeps_or_releases(other, before) }
+}
+
+// An item is just as it was before, unless it was hidden and its handle has now expired.
+pub spec fn UndoList.keeps_or_releases(self, handle: Handle<T>, before: UndoList<T>) -> Bool {
+  @list.keeps_or_releases(handle, before.list)
+    and (@list.has_expired(handle) or identical(@held_value(handle), before.held_value(handle)))
+}
+
+// No item has been added, released or given another value, though some may have left or come back.
+pub spec fn UndoList.holds_same_items(self, before: UndoList<T>) -> Bool {
+  @list.holds_same_items(before.list)
+    and every handle: Handle<T> { identical(@held_value(handle), before.held_value(handle)) }
 }
