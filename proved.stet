@@ -333,6 +333,26 @@ pub fn insert_then_act(
   list.get(handle)
 }
 
+// A copy of `list` refuses the handle of an item that was out, however it's changed and cleared.
+// A change that's none stands for a clearing.
+pub fn snapshot_then_change(
+  list: UndoList<Text>,
+  handle: Handle<Text>,
+  changes: [Change?],
+) -> OrderList<Text> {
+  proved require list.list.has_issued(handle) and not list.has(handle)
+  claim not result.has(handle) and result.value_of(handle) is none
+
+  var snapshot = copy list.list
+  for change in changes {
+    invariant snapshot.is_hidden(handle) or snapshot.has_expired(handle)
+
+    if change is some(made) { attempt(edit snapshot, made) } else { snapshot.clear() }
+  }
+
+  snapshot
+}
+
 // Whatever a list has been through, comparing two items agrees with where a walk meets them.
 pub fn compare_undoable(list: UndoList<Text>, i: Size, j: Size) -> (Bool, Order)? {
   claim succeeds and (result is not none) == (i < list.size and j < list.size)

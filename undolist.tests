@@ -44,6 +44,17 @@ test "an item that's inserted and removed in one step gives its room back at onc
   expect list.get(moon) == "moon" and not list.has(sun)
 }
 
+test "a copy of the items doesn't get the room of one that was out, until it's cleared" {
+  var list = small_list(1, 100)
+  sun = list.insert("sun", :back)
+  list.end_step()
+  _ = list.remove(sun)
+  var snapshot = copy list.list
+  expect snapshot.insert("moon", :back) fails Full {}
+  snapshot.clear()
+  expect snapshot.insert("moon", :back) != sun
+}
+
 test "a full list has all of its room again once it's cleared" {
   var list = small_list(2, 100)
   sky = list.insert("sky", :back)

@@ -1,4 +1,5 @@
-// Holds a snapshot, which is a copy of an UndoList's `list`, to the memory of the items in it.
+// Holds a snapshot, which is a copy of an UndoList's `list`, to the memory of the items in it. The
+// values of those that are out have to stay with the history, and come back without being copied.
 import orderlist { Handle, OrderList, UndoList }
 import runtime
 import tasks
@@ -9,6 +10,7 @@ const picture_bytes = 4_000_000
 type Picture = List<u8>
 
 data TooMuchMemory { of: Text, bytes: Int, allowed: Int }
+data TooSlow { time: Duration }
 data WrongItems {}
 
 fn new_picture(shade: u8) -> Picture { List.filled(picture_bytes, shade) }
@@ -63,10 +65,44 @@ fn check_undone() {
   if snapshot.has(b) { fail WrongItems {} }
 }
 
+fn check_whole_copy() {
+  var drawing = UndoList<Picture>.new(100)
+  items = List.filled_by(10, n => (drawing.insert(new_picture(u8(n)), :back), u8(n)))
+  drawing.end_step()
+  for (handle, _) in items { _ = drawing.remove(handle) }
+
+  var duplicate = copy drawing
+  drawing.clear()
+  _ = duplicate.undo()
+  check_items(duplicate.list, items)
+  check_items(drawing.list, [])
+}
+
+// This takes milliseconds. Copying the picture each time would take minutes.
+fn check_undo_time() {
+  var drawing = UndoList<Picture>.new(100)
+  picture = drawing.insert(new_picture(1), :back)
+  drawing.end_step()
+  _ = drawing.remove(picture)
+
+  start = Clock.monotonic()
+  for _ in 0..100_000 {
+    if not (drawing.undo() and drawing.redo()) { fail WrongItems {} }
+  }
+
+  time = Clock.monotonic() - start
+  Console.print("undoing and redoing a picture's removal 100,000 times: {time.ms()} ms")
+  if time >= 1s { fail TooSlow { time } }
+  _ = drawing.undo()
+  check_items(drawing.list, [(picture, 1)])
+}
+
 fn main() {
   // A task's memory is only counted if it has a limit. This one is far above what's checked.
   tasks.isolated(limits: tasks.Limits { memory: 4 << 30 }, () => {
     check_removed()
     check_undone()
+    check_whole_copy()
+    check_undo_time()
   })
 }

@@ -95,6 +95,16 @@ test "an item comes back with the value that it had when it last left" {
   expect list.undo() and list.get(sun) == "low sun" and list.first() == sun
 }
 
+test "a changed value goes with its item from one step to the next" {
+  var list = new_list()
+  sun = list.insert("sun", :back)
+  list.end_step()
+  expect list.remove(sun) == "sun" and list.undo()
+  list.get(sun) = "red sun"
+  expect list.undo() and list.redo() and list.redo() and list.is_empty()
+  expect list.undo() and list.get(sun) == "red sun"
+}
+
 test "a step beyond the limit forgets the oldest, and clearing forgets them all" {
   var list = UndoList<Text>.new(2)
   handles = ["a", "b", "c"].map(name => {
@@ -132,6 +142,30 @@ test "a copy has its own history" {
   expect_refused(edit duplicate, x)
 }
 
+test "a copy of the items is an ordinary list, where one that was out is refused for good" {
+  var list = new_list()
+  sky = list.insert("sky", :back)
+  sun = list.insert("sun", :back)
+  _ = list.insert("cloud", :back)
+  list.end_step()
+  _ = list.remove(sun)
+
+  var snapshot = copy list.list
+  moon = snapshot.insert("moon", :back)
+  star = snapshot.insert("star", :after(sky))
+  expect snapshot.values().map(name => copy name) == ["sky", "star", "cloud", "moon"]
+  expect not snapshot.has(sun) and sun != moon and sun != star
+  expect snapshot.get(sun) fails StaleHandle {}
+
+  expect list.undo() and walk(list) == "sky sun cloud"
+  expect snapshot.values().map(name => copy name) == ["sky", "star", "cloud", "moon"]
+  expect not snapshot.has(sun)
+
+  snapshot.clear()
+  for name in ["hill", "tree", "bird"] { expect snapshot.insert(name, :back) != sun }
+  expect not snapshot.has(sun)
+}
+
 test "a history keeps at least one step, and may have no real limit" {
   expect StepLimit.of(0) is none
   var list = UndoList<Text>.new(each(1, Int.max_value()))
@@ -164,4 +198,5 @@ test "a value can be optional or borrowed" {
   var words = UndoList<Str>.new(100)
   sky = words.insert(sentence[5..], :back)
   expect words.undo() and words.redo() and words.remove(sky) == "sky"
+  expect words.undo() and words.get(sky) == "sky"
 }
