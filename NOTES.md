@@ -24,9 +24,10 @@
 6. Comparing takes constant time, however long the list is, and after any undo or redo.
 7. Inserting and moving take amortised logarithmic time, wherever I choose to put the items. So do
    undo and redo, for each edit in the step.
-8. A list asks for no more than about twice the memory that its items have needed since it was new
-   or last started afresh. A history adds memory for the edits that it keeps, and none for the
-   list's length or for forgotten steps.
+8. A list's room goes by the most items that it has held at once, counting those that a step could
+   bring back. It's at most about twice what those need, and only starting afresh gives it back.
+   Besides that room, a history takes memory for the edits that it keeps and the values that they
+   can bring back, and none for the list's length.
 9. Undoing a step gives exactly the items, order and handles that the list had before it, and
    redoing gives those that it had after it. Neither fails for lack of room.
 10. An item comes back with the value that it had when it last left, and items that stay keep their

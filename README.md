@@ -44,8 +44,8 @@ A *place* is `:front`, `:back`, `:before(handle)` or `:after(handle)`.
 - A handle takes eight bytes, and can be copied, compared with `==` and used as a Map's key. **Use it only with the list that it came from,** or a later copy of that list. In any other, it may name an unrelated item, and the call isn't refused. That includes an earlier copy, so to undo, keep a history (see Undo and redo) and don't go back to a copy.
 - A list holds up to `max_size` items, which is 2^31 - 1. Beyond that, `insert` fails with `Full`.
 - An insert that's refused drops the value that it was given. To keep a value that can't be copied, ask `has` of the neighbour first.
-- An item takes 14 bytes besides its optional value, or 18 once any item has been removed. The first `remove` adds those four bytes to every item, so that one call takes time in proportion to the list. A removed item's memory is reused, but the list only shrinks when it's cleared.
-- A list's room doubles as it grows, so it asks for up to twice the memory that its items need.
+- An item takes 14 bytes besides its optional value, or 18 once any item has been removed. The first `remove` adds those four bytes to every item, so that one call takes time in proportion to the list.
+- A list's room goes by the most items that it has held at once, counting those that a step could bring back. It doubles as it grows, so it's up to twice what those need. A removed item's room is reused, but only `clear` gives it back.
 - `clear` is never refused. It drops every value, and leaves the list within 64 KB of a new one, however large it has been. An earlier copy is unaffected.
 - A cleared list never reuses a handle, so in the end it could run out of them. If it never holds more than n items, it keeps its whole capacity for at least about 2^61 / n calls, which is 10^12 for two million items. After that, inserts may fail with `Full` before `max_size`.
 
@@ -83,6 +83,7 @@ An *edit* is an insert, a removal, or a move that changes the order. A refused c
 - While an item is out of the list, its handle is refused. It comes back under that handle, with the value that it had when it last left. Items that stay keep their present values.
 - An item that's out keeps its value, and counts toward `max_size`, until no kept step can bring it back. So `remove` returns a copy of the value, unless the item was inserted in the same step, and undo and redo never fail for lack of room.
 - A full list refuses an insert and forgets nothing, even if forgetting steps would have made room. `clear_history` frees that room.
+- Forgetting a step drops the values that it held, but the list keeps their room for new items, even after `clear_history`. With 100 steps that insert and remove 50,000 numbers by turns, that's room for 2,500,000 items, or 126 MB.
 - A kept step takes about 300 bytes, and each of its edits about 50 more, besides the items that it can bring back. Undoing an insert counts as a removal, so it may be the call that adds four bytes to every item.
 - A copy of a list has its own copy of the history.
 
@@ -141,7 +142,7 @@ Where the proofs stop:
 - That `clear` gives the memory back, and how long it takes. test/clear.stet measures both on lists of two million items. The memory goes back to Stet's runtime, which may keep some for reuse, so the process may not shrink as far. About 50 MB has been seen to stay.
 - That a cleared list has room for `max_size` items again, and that one item's room has handles for 2^31 - 1 items in turn, or at least 2^30 once the list has been cleared. arena.tests tries the limits, and slow/wear.stet, which the gate doesn't run, uses up one room's handles and then clears the list. The figure of 2^61 / n calls is only worked out by hand.
 - That undo and redo take amortised logarithmic time. They place each item with the code that a move uses, but their labels aren't counted. test/undo_scale.stet only limits the time of some large cases.
-- That a history's memory goes by the edits that it keeps. test/undo_memory.stet checks that over five million steps, on short and long lists, and for each way of forgetting a step.
+- That a history's memory goes by the edits that it keeps. test/undo_memory.stet checks that over five million steps, on short and long lists, and for each way of forgetting a step. It also checks that the room which forgotten steps leave is reused.
 - That an `UndoList` is only full when its items, and those that can come back, have taken all of its room. undolist.tests checks that on lists with little room.
 - That changing a value in place isn't an edit, and that an `UndoList`'s other ways of reading match an `OrderList`'s. tests/undo_model.tests runs those and every other call of an `UndoList` against a list that saves its whole order for each step.
 - Values of other types. Generated steps also run every call against a plain list, and test/loads.stet checks the answers of both benchmarks on lists of their full size.

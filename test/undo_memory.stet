@@ -94,6 +94,26 @@ fn check_forgotten_steps(should_clear: Bool) {
   check_growth(list, "forgetting 200,000 steps", left_before, 0)
 }
 
+fn fill_and_empty(edit list: UndoList<Int>, round_count: Int) {
+  for _ in 0..round_count {
+    for n in 0..5000 { _ = list.insert(n, :back) }
+    list.end_step()
+    while not list.is_empty() { _ = list.remove(first(list)) }
+    list.end_step()
+  }
+
+  list.clear_history()
+}
+
+// A list keeps the room of the items that its forgotten steps held, but uses it again.
+fn check_reused_room() {
+  var list = UndoList<Int>.new(100)
+  fill_and_empty(edit list, 60)
+  left_before = memory_left()
+  fill_and_empty(edit list, 600)
+  check_growth(list, "600 more rounds of filling and emptying", left_before, 0)
+}
+
 fn check_released_value(loss: Loss) {
   var list = UndoList<List<u8>>.new(1)
   left_before = memory_left()
@@ -118,6 +138,7 @@ fn main() {
     for size in [1000, 700_000] { check_kept_steps(size, 100, 3) }
     check_kept_steps(700_000, 70_000, 1)
     check_kept_steps(700_000, 1, 200_000)
+    check_reused_room()
     for loss in Loss.all { check_released_value(loss) }
     for should_clear in [false, true] { check_forgotten_steps(should_clear) }
   })
