@@ -1,15 +1,7 @@
 # Notes
 
 ## Open questions
-- **May a list that's started afresh again and again wear out?** The ticket doesn't mention old
-  handles, so rules 3 and 4 still hold for them. But a handle has eight bytes, and a list that has
-  given its memory back can't remember exactly which ones it has used, so it skips some. If it never
-  holds more than n items, it keeps its whole capacity for at least about 2^61 / n calls, which is
-  10^12 for two million items. After that it may lose capacity, until every insert fails with
-  `Full`. It never reuses a handle or keeps its memory instead. A wider handle would avoid this.
-- **Is about 4% of the other calls' speed a fair price for that?** The ticket says that they keep
-  their speed. But to refuse old handles for good, every call subtracts a base from its handles,
-  and both benchmarks take that much longer.
+None.
 
 ## Rules that must always hold
 1. Comparing two items gives the order in which I meet them when I walk the list from the front,

@@ -1,5 +1,5 @@
 # orderlist
-A list that tells which of two items comes first without walking between them. It holds values of any type, and returns a handle for each, which you pass back to insert beside that item, move it, remove it or compare it with another. It suits the stacking order of a drawing's shapes, or a build's tasks in dependency order. It can keep its own history, to undo and redo.
+A list that tells which of two items comes first without walking between them. It holds values of any type that can be dropped, and returns a handle for each, which you pass back to insert beside that item, move it, remove it or compare it with another. It suits the stacking order of a drawing's shapes, or a build's tasks in dependency order. It can keep its own history, to undo and redo.
 
 Add it to your program with `stet add PATH/TO/THIS/FOLDER local/orderlist`, and then:
 
@@ -43,10 +43,11 @@ A *place* is `:front`, `:back`, `:before(handle)` or `:after(handle)`.
 - Given the handle of an item that was removed or cleared away, `has` returns false, and every other call fails with `StaleHandle` and changes nothing.
 - A handle takes eight bytes, and can be copied, compared with `==` and used as a Map's key. **Use it only with the list that it came from,** or a later copy of that list. In any other, it may name an unrelated item, and the call isn't refused. That includes an earlier copy, so to undo, keep a history (see Undo and redo) and don't go back to a copy.
 - A list holds up to `max_size` items, which is 2^31 - 1. Beyond that, `insert` fails with `Full`.
+- A list drops values, so one of a type that says `must finish` doesn't compile.
 - An insert that's refused drops the value that it was given. To keep a value that can't be copied, ask `has` of the neighbour first.
 - An item takes 14 bytes besides its optional value, or 18 once any item has been removed. The first `remove` adds those four bytes to every item, so that one call takes time in proportion to the list.
 - A list's room goes by the most items that it has held at once, counting those that a step could bring back. It doubles as it grows, so it's up to twice what those need. A removed item's room is reused, but only `clear` gives it back.
-- `clear` is never refused. It drops every value, and leaves the list within 64 KB of a new one, however large it has been. An earlier copy is unaffected.
+- `clear` is never refused. It drops every value, and leaves the list within 64 KB of a new one, however large it has been. The memory goes back to Stet's runtime, which may keep some for reuse, so the process may not shrink as far. About 50 MB has been seen to stay. An earlier copy is unaffected.
 - A cleared list never reuses a handle, so in the end it could run out of them. If it never holds more than n items, it keeps its whole capacity for at least about 2^61 / n calls, which is 10^12 for two million items. After that, inserts may fail with `Full` before `max_size`.
 
 ## Undo and redo
@@ -106,7 +107,7 @@ Build a benchmark with `stet build bench/drawing.stet -o tmp/drawing`, and run i
 | test/undo_scale.stet | Undoing or redoing a step of 500,000 moves among a million items | 4 to 20 ms | |
 | test/undo_scale.stet | A move and its undo among those | 70 ns | |
 
-To walk a whole list, `values()` and `handles()` are faster than calling `next`.
+To walk a whole list, `values()` and `handles()` are faster than calling `next`. Refusing a cleared list's old handles takes about 4% of both benchmarks' time.
 
 ## What's proved
 Of an `OrderList`:
@@ -139,7 +140,7 @@ Where the proofs stop:
 - That a comparison takes constant time. test/comparison_time.stet fails if one takes over four times as long among a million items as among 16, whether they're spread out, crowded, half removed or just put back by an undo or a redo. The other calls that the table calls constant aren't timed.
 - That inserts and moves write only a logarithmic number of labels on average. chain.stet argues for it, and proves only its premise, that a block's limit at most quadruples from one level to the next. The list counts each label as it writes it, and test/relabelling.sh holds the average so far to about 4 log2(n) + 3 labels a call, under nine ways of crowding one spot or one end. It does so on lists of up to 2^22 items, and on one that has shrunk from that size, where n is its size now. Other tests count them for runs. The labels that are only read, in the search for a block, aren't counted.
 - That a list asks for at most twice the memory that its items have needed. test/memory.stet checks that after every insert and removal, on lists of up to 2^22 items.
-- That `clear` gives the memory back, and how long it takes. test/clear.stet measures both on lists of two million items. The memory goes back to Stet's runtime, which may keep some for reuse, so the process may not shrink as far. About 50 MB has been seen to stay.
+- That `clear` gives the memory back, and how long it takes. test/clear.stet measures both on lists of two million items.
 - That a cleared list has room for `max_size` items again, and that one item's room has handles for 2^31 - 1 items in turn, or at least 2^30 once the list has been cleared. arena.tests tries the limits, and slow/wear.stet, which the gate doesn't run, uses up one room's handles and then clears the list. The figure of 2^61 / n calls is only worked out by hand.
 - That undo and redo take amortised logarithmic time. They place each item with the code that a move uses, but their labels aren't counted. test/undo_scale.stet only limits the time of some large cases.
 - That a history's memory goes by the edits that it keeps. test/undo_memory.stet checks that over five million steps, on short and long lists, and for each way of forgetting a step. It also checks that the room which forgotten steps leave is reused.
