@@ -1,7 +1,10 @@
 # Notes
 
 ## Open questions
-None.
+- **Is it all right that undo and redo take longer for a value that's itself very large?** They
+  move a value between the list and its step, so that a snapshot doesn't get it. That's a few words
+  for a List, a Text or a Box, whatever it holds. But a bare array of 4 MB takes over a millisecond,
+  where it used to stay in place. Avoiding that would mean boxing every value.
 
 ## Rules that must always hold
 1. Comparing two items gives the order in which I meet them when I walk the list from the front,
@@ -24,9 +27,14 @@ None.
    redoing gives those that it had after it. Neither fails for lack of room.
 10. An item comes back with the value that it had when it last left, and items that stay keep their
     present values.
-11. Once no kept step can bring an item back, its value is released and its room can be reused.
+11. A list, however I came by it, keeps a value only while its item is in that list, or a step that
+    the same list keeps can bring it back. After that its room can be reused, unless the list is a
+    snapshot that was taken while the item was out.
 12. A list that I start afresh has no items, and nothing to undo or redo.
 13. The memory that it then needs doesn't depend on how large it was before.
+14. A snapshot, which is a copy of a list's plain items, is an ordinary list without a history. Its
+    items keep their handles, and taking or changing it doesn't affect the original.
+15. Undo and redo copy no value.
 
 ## Other rules
 - An insert beside a removed item fails with `StaleHandle` even if the list is also full.

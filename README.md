@@ -78,22 +78,25 @@ An *edit* is an insert, a removal, or a move that changes the order. A refused c
 | `undo_count()`, `redo_count()` | Count the steps that can be undone, and redone | constant |
 | `clear_history()` | Forgets every step, and leaves the items as they are | amortised constant |
 | `clear()` | Removes every item and forgets every step. It isn't an edit, and can't be undone. The limit on steps stays | in proportion to the items and edits since it was new or last cleared |
-| `list` | The items as a read-only `OrderList`, to pass to code that takes one | constant |
+| `list` | The items as a read-only `OrderList`, to pass to code that takes one, or to copy | constant |
 
 - An edit forgets every step that could have been redone. If it begins a step beyond your limit, the oldest is forgotten too. Forgetting a step takes time in proportion to its edits, which those edits pay for.
 - While an item is out of the list, its handle is refused. It comes back under that handle, with the value that it had when it last left. Items that stay keep their present values.
 - An item that's out keeps its value, and counts toward `max_size`, until no kept step can bring it back. So `remove` returns a copy of the value, unless the item was inserted in the same step, and undo and redo never fail for lack of room.
 - A full list refuses an insert and forgets nothing, even if forgetting steps would have made room. `clear_history` frees that room.
 - Forgetting a step drops the values that it held, but the list keeps their room for new items, even after `clear_history`. With 100 steps that insert and remove 50,000 numbers by turns, that's room for 2,500,000 items, or 126 MB.
-- A kept step takes about 300 bytes, and each of its edits about 50 more, besides the items that it can bring back. Undoing an insert counts as a removal, so it may be the call that adds four bytes to every item.
-- A copy of a list has its own copy of the history.
+- Undo and redo move values in and out of the list, and never copy what they own. Moving a bare array takes time in proportion to it, so keep a large one in a List or a Box.
+- A kept step takes about 350 bytes, and each of its edits about 50 more, besides the items that it can bring back. Undoing an insert counts as a removal, so it may be the call that adds four bytes to every item.
+- A copy of a list has its own copy of the history, with the values that it can bring back.
+- `copy shapes.list` takes a *snapshot*, which is an ordinary `OrderList` where the items keep their handles. It has their values and no others. The handle of an item that was out is refused there for good.
+- A snapshot has the original's room, and doesn't reuse that of the items that were out. That room stays empty, and counts toward `max_size`, until the snapshot is cleared.
 
 ## How it works
 Items carry rising 48-bit labels. A comparison reads the top 16 bits of each, and the rest only if those are equal (labels.stet). A new item takes a label between its neighbours', leaving most of the gap free if it continues a run. When there's none left, the smallest surrounding block of 8^k labels that has at most about n^(k/16) items is relabelled evenly, where n is the most items that the list has held since it was last cleared. That comes to at most about 4 log2(n) labels for each insert or move on average, though one call can relabel the whole list. chain.stet has the argument.
 
 Each item links to the one before it and the second one after it, so a walk loads two items at a time (ring.stet). A handle is a slot and that slot's generation, which no other item ever has. Both are counted from a base, and clearing raises that past every handle so far, so it needn't keep anything about the old slots (arena.stet).
 
-An item that can come back is hidden, and keeps its slot and its value. A step records each link and unlink, to repeat them in either direction, and which items it added and removed overall (step.stet). When a step is forgotten, the items that it would have brought back are released (history.stet).
+An item that can come back is hidden. It keeps its slot, and its value moves to the step that would bring it back (contents.stet). A step records each link and unlink, to repeat them in either direction, and which items it added and removed overall (step.stet). When a step is forgotten, the items that it would have brought back are released (history.stet).
 
 ## Speed
 Build a benchmark with `stet build bench/drawing.stet -o tmp/drawing`, and run it. These times are from one shared machine, where they vary up to twofold with its load. On another, the builds took 12 to 17 s, and a move to a random place 400 ns.
@@ -115,6 +118,7 @@ Of an `OrderList`:
 - An item goes exactly where it's inserted or moved, and all the others keep their order.
 - A handle finds its value through any inserts, moves, relabellings and changes to other items. Writing through `get` changes that value and nothing else.
 - Once an item is removed, its handle never names an item again. A call fails with `StaleHandle` exactly when it's given a handle that names none, and a call that fails changes nothing.
+- It keeps the values of its items and no others, even if it's a snapshot.
 - `clear` leaves no items and no values, and no handle from before it ever names an item again.
 - `insert` fails with `Full` exactly when there's no room. A new list has room for `max_size` items, and an insert takes one item's room. A removal gives it back, unless that room has run out of handles. Room that has been given back is used first.
 - Inserting, moving, comparing, removing, clearing, `get` and the steps of a walk never panic. The first three always finish.
@@ -126,7 +130,8 @@ Of an `UndoList`:
 - After any call, comparing two items agrees with a walk by `handles`.
 - An edit joins the step that has begun, or else begins one. Beginning a step forgets those that could be redone, and the oldest if there would be too many, and no others. A move that leaves the order alone leaves the history alone. `clear_history` forgets every step, and keeps the items and their values.
 - `clear` leaves no items, no values and nothing to undo or redo, and keeps the limit on steps.
-- An item that's out keeps its value for as long as a kept step can bring it back, and no longer. That doesn't cover a copy of `list`, which keeps such values until it's cleared (see REVIEWS.md).
+- An item that's out keeps its value for as long as a kept step can bring it back, and no longer.
+- A snapshot refuses the handle of an item that was out, however it's changed or cleared.
 
 Where the proofs stop:
 - They set no limit on a call's time.
@@ -144,6 +149,8 @@ Where the proofs stop:
 - That a cleared list has room for `max_size` items again, and that one item's room has handles for 2^31 - 1 items in turn, or at least 2^30 once the list has been cleared. arena.tests tries the limits, and slow/wear.stet, which the gate doesn't run, uses up one room's handles and then clears the list. The figure of 2^61 / n calls is only worked out by hand.
 - That undo and redo take amortised logarithmic time. They place each item with the code that a move uses, but their labels aren't counted. test/undo_scale.stet only limits the time of some large cases.
 - That a history's memory goes by the edits that it keeps. test/undo_memory.stet checks that over five million steps, on short and long lists, and for each way of forgetting a step. It also checks that the room which forgotten steps leave is reused.
+- That a value's memory goes when the value does. test/kept_values.stet makes random calls, and counts by their memory the values in a list, in a whole copy and in a snapshot. test/snapshot.stet measures snapshots of large pictures.
+- That undo and redo copy no value. test/snapshot.stet times them on a large picture.
 - That an `UndoList` is only full when its items, and those that can come back, have taken all of its room. undolist.tests checks that on lists with little room.
 - That changing a value in place isn't an edit, and that an `UndoList`'s other ways of reading match an `OrderList`'s. tests/undo_model.tests runs those and every other call of an `UndoList` against a list that saves its whole order for each step.
 - Values of other types. Generated steps also run every call against a plain list, and test/loads.stet checks the answers of both benchmarks on lists of their full size.
