@@ -19,6 +19,17 @@ test "a full list refuses an item and stays as it was" {
   expect list.get(list.insert("moon", :after(sky))) == "moon"
 }
 
+test "a full list refuses an insert beside a removed item for its stale handle" {
+  var list = list_with_room_for(2)
+  sky = list.insert("sky", :back)
+  sun = list.insert("sun", :back)
+  _ = list.remove(sun)
+  _ = list.insert("moon", :back)
+  expect list.insert("star", :after(sun)) fails StaleHandle {}
+  expect list.insert("star", :after(sky)) fails Full {}
+  expect list.values().map(name => copy name) == ["sky", "moon"]
+}
+
 // Clearing a list like this moves its origin, which otherwise takes a billion items.
 pub fn list_at_highest_floor() -> OrderList<Text> {
   OrderList { ..OrderList<Text>.new(), arena: arena_at_highest_floor() }

@@ -122,6 +122,78 @@ test "a step beyond the limit forgets the oldest, and clearing forgets them all"
   expect_refused(edit list, handles[1])
 }
 
+test "a step that could be redone makes way for a new one before the oldest does" {
+  var list = UndoList<Text>.new(2)
+  _ = list.insert("a", :back)
+  list.end_step()
+  b = list.insert("b", :back)
+  expect list.undo()
+  _ = list.insert("c", :back)
+  expect walk(list) == "a c" and counts(list) == (2, 0)
+  expect list.undo() and list.undo() and list.is_empty()
+  expect list.redo() and list.redo() and walk(list) == "a c"
+  expect_refused(edit list, b)
+}
+
+test "clearing the history forgets the step that has begun" {
+  var list = new_list()
+  _ = list.insert("a", :back)
+  list.clear_history()
+  _ = list.insert("b", :back)
+  expect list.undo_count() == 1
+  expect list.undo() and walk(list) == "a" and not list.undo()
+}
+
+test "a move there and back is a step, and forgets what could be redone" {
+  var list = new_list()
+  a = list.insert("a", :back)
+  _ = list.insert("b", :back)
+  list.clear_history()
+  c = list.insert("c", :back)
+  expect list.undo()
+  list.move(a, :back)
+  list.move(a, :front)
+  expect counts(list) == (1, 0)
+  expect list.undo() and walk(list) == "a b" and counts(list) == (0, 1)
+  expect list.redo() and walk(list) == "a b"
+  expect_refused(edit list, c)
+}
+
+test "changing the value that a removal returned doesn't change the one that comes back" {
+  var list = new_list()
+  sun = list.insert("sun", :back)
+  list.end_step()
+  var returned = list.remove(sun)
+  returned.add("set")
+  expect list.undo() and list.get(sun) == "sun" and returned == "sunset"
+}
+
+test "items that leave in another order than they came each get their own value back" {
+  var list = new_list()
+  a = list.insert("a", :back)
+  b = list.insert("b", :back)
+  c = list.insert("c", :back)
+  d = list.insert("d", :back)
+  _ = list.remove(a)
+  list.end_step()
+  _ = list.remove(d)
+  _ = list.remove(b)
+  list.get(c) = "C"
+  expect list.undo() and list.undo() and list.is_empty()
+  expect list.redo() and walk(list) == "b C d" and list.handles().list() == [b, c, d]
+  expect_refused(edit list, a)
+  expect list.redo() and walk(list) == "C"
+}
+
+test "a copy that's taken during a step carries on with that step" {
+  var list = new_list()
+  _ = list.insert("a", :back)
+  var duplicate = copy list
+  _ = duplicate.insert("b", :back)
+  expect duplicate.undo_count() == 1 and duplicate.undo() and duplicate.is_empty()
+  expect walk(list) == "a" and list.undo_count() == 1
+}
+
 test "a copy has its own history" {
   var list = new_list()
   a = list.insert("a", :back)
@@ -164,6 +236,21 @@ test "a copy of the items is an ordinary list, where one that was out is refused
   snapshot.clear()
   for name in ["hill", "tree", "bird"] { expect snapshot.insert(name, :back) != sun }
   expect not snapshot.has(sun)
+}
+
+test "a snapshot and its original are changed and cleared apart" {
+  var list = new_list()
+  sky = list.insert("sky", :back)
+  sun = list.insert("sun", :back)
+  var snapshot = copy list.list
+  snapshot.get(sky) = "night"
+  snapshot.move(sun, :front)
+  list.get(sun) = "red sun"
+  expect list.values().map(name => copy name) == ["sky", "red sun"] and list.is_before(sky, sun)
+
+  list.clear()
+  expect snapshot.values().map(name => copy name) == ["sun", "night"]
+  expect snapshot.is_before(sun, sky)
 }
 
 test "a history keeps at least one step, and may have no real limit" {
