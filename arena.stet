@@ -146,26 +146,6 @@ pub fn Arena.add(edit self) -> Handle<T> fails Full {
   @handle_of(slot, @generations[slot])
 }
 
-pub fn Arena.remove(edit self, handle: Handle<T>) fails StaleHandle {
-  claim succeeds == (old self).has(handle)
-  claim @slot_count == (old self).slot_count
-  claim if fails { identical(self, old self) }
-  claim if succeeds { @has_expired(handle) and @keeps_all_but(handle, old self) }
-  claim if succeeds {
-    @room() == (old self).room() + Int(not handle.is_last_in_slot())
-  }
-
-  claim if succeeds {
-    every slot: Slot {
-      @is_taken(slot) == ((old self).is_taken(slot) and slot != @slot(handle))
-    }
-  }
-
-  if not @has(handle) { fail StaleHandle {} }
-  @hide(handle)
-  @release(handle)
-}
-
 // Has an item's handle refused, but keeps its slot until it's restored or released.
 pub inline fn Arena.hide(edit self, handle: Handle<T>) {
   proved require @has(handle)
@@ -196,6 +176,10 @@ pub inline fn Arena.release(edit self, handle: Handle<T>) {
   proved require @is_hidden(handle)
   claim @has_expired(handle) and @keeps_all_but(handle, old self)
   claim @room() == (old self).room() + Int(not handle.is_last_in_slot())
+  claim @slot_count == (old self).slot_count
+  claim every slot: Slot {
+    @is_taken(slot) == ((old self).is_taken(slot) and slot != @slot(handle))
+  }
 
   slot = @slot(handle)
   if @generations[slot] != retired - @floor() { @vacant.push(slot) }

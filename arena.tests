@@ -1,3 +1,10 @@
+// Takes an item out for good, as a list's `remove` does.
+fn Arena.remove(edit self, handle: Handle<T>) fails StaleHandle {
+  _ = @slot_of(handle)
+  @hide(handle)
+  @release(handle)
+}
+
 test "a removed item isn't mistaken for the one that takes its slot" {
   var arena = Arena<Text>.new(max_slots)
   sun = arena.add()

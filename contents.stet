@@ -1,10 +1,35 @@
-// Moves items' values out of a list's contents as their slots are hidden, and back in as they're
-// restored. It knows nothing of their order.
+// Where a list's values live, and how they come and go. It knows nothing of their order.
+//
+// While an item is in the list, its value is in the contents, at the item's slot. Every other slot
+// holds none, so a copy of a list has its own items' values and no others.
+//
+// A value comes in by `store`. It leaves by `take_out`, which hides its item and hands the value to
+// the caller, or else when a cleared list drops all of its contents. A plain removal then releases
+// the item for good. A history keeps the value in a step instead, and may return it by `put_back`.
 import ./arena { Arena, Handle }
 import ./ring { Slot }
 
+pub type Contents<T> = List<T?>
+
+// The contents of an arena that's new or cleared. Its only slot is the ring's head.
+pub inline fn empty<T>() -> Contents<T> { [none] }
+
+// Gives its value to an item that the arena has just added, in a new slot or a vacant one.
+pub inline fn store<T>(edit contents: Contents<T>, slot: Slot, take value: T) {
+  if slot < contents.size { contents[slot] = some(value) } else { contents.push(some(value)) }
+}
+
+// The value itself, to read or to change, of the item that's using a slot.
+pub fn value_at<T>(contents: Contents<T>, slot: Slot) -> edit T {
+  contents[slot] else panic("a slot that's in use has a value")
+}
+
 // Hides an item, and returns its value.
-pub fn hide<T>(edit arena: Arena<T>, edit contents: List<T?>, handle: Handle<T>) -> T {
+pub inline fn take_out<T>(
+  edit arena: Arena<T>,
+  edit contents: Contents<T>,
+  handle: Handle<T>,
+) -> T {
   proved require are_contents_of(contents, arena) and arena.has(handle)
   claim are_contents_of(contents, arena) and arena.holds_same_items(old arena)
   claim arena.is_hidden(handle) and arena.keeps_all_but(handle, old arena)
@@ -19,7 +44,7 @@ pub fn hide<T>(edit arena: Arena<T>, edit contents: List<T?>, handle: Handle<T>)
 }
 
 // Brings a hidden item back with this value.
-fn restore<T>(edit arena: Arena<T>, edit contents: List<T?>, handle: Handle<T>, take value: T) {
+fn put_back<T>(edit arena: Arena<T>, edit contents: Contents<T>, handle: Handle<T>, take value: T) {
   proved require are_contents_of(contents, arena) and arena.is_hidden(handle)
   claim are_contents_of(contents, arena) and arena.holds_same_items(old arena)
   claim identical(value_in(contents, arena, handle), some(old value))
@@ -33,9 +58,9 @@ fn restore<T>(edit arena: Arena<T>, edit contents: List<T?>, handle: Handle<T>, 
 }
 
 // Hides some items, and returns their values in the set's order.
-pub fn hide_all<T>(
+pub fn take_out_all<T>(
   edit arena: Arena<T>,
-  edit contents: List<T?>,
+  edit contents: Contents<T>,
   handles: Set<Handle<T>>,
 ) -> List<T> {
   proved require are_contents_of(contents, arena) and every handle in handles { arena.has(handle) }
@@ -67,16 +92,16 @@ pub fn hide_all<T>(
       }
     }
 
-    values.push(hide(edit arena, edit contents, handles.key_at(i)))
+    values.push(take_out(edit arena, edit contents, handles.key_at(i)))
   }
 
   values
 }
 
 // Brings some hidden items back, with values that are in the set's order.
-pub fn restore_all<T>(
+pub fn put_back_all<T>(
   edit arena: Arena<T>,
-  edit contents: List<T?>,
+  edit contents: Contents<T>,
   handles: Set<Handle<T>>,
   take values: List<T>,
 ) {
@@ -105,7 +130,7 @@ pub fn restore_all<T>(
       }
     }
 
-    restore(edit arena, edit contents, handles.key_at(i), value)
+    put_back(edit arena, edit contents, handles.key_at(i), value)
   }
 }
 
@@ -118,6 +143,7 @@ pub spec fn are_contents_of<T>(contents: [T?], arena: Arena<T>) -> Bool {
   }
 }
 
+// The value of an item that's in the list.
 pub spec fn value_in<T>(contents: [T?], arena: Arena<T>, handle: Handle<T>) -> T? {
   if arena.has(handle) and arena.slot(handle) < contents.size {
     contents[arena.slot(handle)]

@@ -9,7 +9,7 @@ pub module
 
 import ./arena { Address, Arena }
 import ./chain { Chain }
-import ./contents { hide, hide_all, restore_all, value_among }
+import ./contents { Contents, are_contents_of, value_among, value_in }
 import ./history
 import ./ring { Cursor, Slot, head, max_slots }
 import ./step { Direction, Step, front_anchor, is_anchored }
@@ -34,19 +34,19 @@ pub type Order = earlier | same | later
 // value, and in the chain, which holds its position.
 pub type OrderList<T> {
   arena: Arena<T>,
-  contents: List<T?>,
+  contents: Contents<T>,
   internal readonly chain: Chain,  // relabelling.stet reads its labels.
   pub readonly size: Size,
   pub readonly items: ProofOnly<List<Handle<T>>>,  // Every item's handle, from the front.
 }
-  // With this, checking a handle is the only test that a comparison needs before it reads a label.
-  // If the values were inside the arena, it would stop a type that wraps a list from offering
-  // `get`.
+  // The arena, the chain and the contents all have the same number of slots. So once the arena has
+  // accepted a handle, reading that item's label or value needs no test of the index.
+  //
+  // The contents have to be a plain List in a field of their own, and not part of the arena. A type
+  // that wraps this one, as UndoList does, lends a value for editing through its own `get`. Stet
+  // only allows that if this clause reads nothing of the value's field but that List's size.
   where arena.slot_count == chain.ring.slot_count() and arena.slot_count == contents.size
-  // A value is kept just while its item is in the list, so that a copy of the list has no others.
-  claim every slot: Slot {
-    if slot < @contents.size { (@contents[slot] is not none) == @arena.is_in_use(slot) }
-  }
+  claim are_contents_of(@contents, @arena)
   claim @items.size == @size and @chain.ring.order.size == @size + 1
   claim every i, item in @items {
     @arena.has(item) and @arena.slot(item) == @chain.ring.order[i + 1]
@@ -61,7 +61,7 @@ pub fn OrderList.new() -> OrderList<T> {
 
   OrderList {
     arena: Arena.new(max_slots),
-    contents: [none],
+    contents: contents.empty(),
     chain: Chain.new(),
     size: 0,
     items: proof_only([]),
@@ -84,7 +84,7 @@ pub fn OrderList.has(self, handle: Handle<T>) -> Bool {
 
 // Returns an item's value itself and not a copy, so `list.get(handle).name = "x"` changes it.
 pub fn OrderList.get(self, handle: Handle<T>) -> edit T fails StaleHandle {
-  @value_at(@arena.slot_of(handle))
+  contents.value_at(edit @contents, @arena.slot_of(handle))
 }
 
 // Adds an item, in amortised logarithmic time. Its handle is one that this list has never returned
@@ -115,7 +115,7 @@ pub fn OrderList.insert(edit self, take value: T, place: Place<T>) -> Handle<T>
 
   anchor = @slot_before(place)
   handle = @arena.add()
-  store(edit @contents, @arena.slot(handle), value)
+  contents.store(edit @contents, @arena.slot(handle), value)
   @chain.link_after(anchor, @arena.slot(handle))
   proof pigeonhole_in_range(@chain.ring.order, slot => Int(slot), 0, max_slots)
   @size += 1
@@ -172,19 +172,9 @@ pub fn OrderList.remove(edit self, handle: Handle<T>) -> T fails StaleHandle {
 
   claim never panics
 
-  slot = @slot_of(handle)
-  @chain.unlink(slot)
-  spec others = @items.without(at)
-  prove every i, item in others {
-    @arena.has(item) and @arena.slot(item) == @chain.ring.order[i + 1]
-  }
-
-  prove every item in others { item != handle }
-  @arena.remove(handle)
-  value = @contents[slot].take() else panic("an item has a value")
-  prove every item in others { @arena.has(item) }
-  @size -= 1
-  @items = proof_only(others)
+  if not @has(handle) { fail StaleHandle {} }
+  value = @detach(handle)
+  @release(handle)
   value
 }
 
@@ -195,7 +185,7 @@ pub fn OrderList.clear(edit self) {
   claim never panics
 
   @arena.clear()
-  @contents = [none]
+  @contents = contents.empty()
   @chain = Chain.new()
   @size = 0
   @items = proof_only([])
@@ -326,11 +316,9 @@ pub Values<T> is Iterator {
 
     slot = try @handles.next_slot()
     prove list.arena.has(left[0]) and list.arena.slot(left[0]) == slot
-    @handles.list.value_at(slot)
+    contents.value_at(@handles.list.contents, slot)
   }
 }
-
-// The next four calls are for a list that keeps a history.
 
 // The address of the item just before this one, or `front_anchor` if there's none.
 internal fn OrderList.anchor_of(self, handle: Handle<T>) -> Address fails StaleHandle {
@@ -341,8 +329,9 @@ internal fn OrderList.anchor_of(self, handle: Handle<T>) -> Address fails StaleH
   if slot == head { front_anchor } else { @arena.origin() + slot }
 }
 
-// Takes an item out of the list and returns its value, but keeps its room so that it can come back.
-internal fn OrderList.hide(edit self, handle: Handle<T>) -> T {
+// Takes an item out of the list and returns its value. The item is then hidden, which means that it
+// keeps its room until it's released or a step brings it back.
+internal inline fn OrderList.detach(edit self, handle: Handle<T>) -> T {
   spec at = (old self).position(handle)
 
   proved require @has(handle)
@@ -356,7 +345,7 @@ internal fn OrderList.hide(edit self, handle: Handle<T>) -> T {
   }
 
   prove every item in others { item != handle }
-  value = hide(edit @arena, edit @contents, handle)
+  value = contents.take_out(edit @arena, edit @contents, handle)
   prove every item in others { @arena.has(item) }
   @size -= 1
   @items = proof_only(others)
@@ -364,7 +353,7 @@ internal fn OrderList.hide(edit self, handle: Handle<T>) -> T {
 }
 
 // Gives up a hidden item for good, and frees its room.
-internal fn OrderList.release(edit self, handle: Handle<T>) {
+internal inline fn OrderList.release(edit self, handle: Handle<T>) {
   proved require @is_hidden(handle)
   claim @items == old @items and @has_expired(handle) and @keeps_all_but(handle, old self)
   claim @room() == (old self).room() + Int(not handle.is_last_in_slot())
@@ -412,21 +401,13 @@ internal fn OrderList.replay(edit self, edit step: Step<T>, direction: Direction
   }
 
   step.reorder(edit @chain, @arena.origin(), direction)
-  leaving_values = hide_all(edit @arena, edit @contents, step.leaving(direction))
+  leaving_values = contents.take_out_all(edit @arena, edit @contents, step.leaving(direction))
   returning_values = step.exchange_values(leaving_values)
-  restore_all(edit @arena, edit @contents, step.returning(direction), returning_values)
+  contents.put_back_all(edit @arena, edit @contents, step.returning(direction), returning_values)
   @items = proof_only(step.outcome(direction))
   prove every handle: Handle<T> { @arena.has(handle) == @items.has(handle) }
   proof pigeonhole_in_range(@chain.ring.order, slot => Int(slot), 0, max_slots)
   @size += step.returning(direction).size - step.leaving(direction).size
-}
-
-fn OrderList.value_at(self, slot: Slot) -> edit T {
-  @contents[slot] else panic("a slot that's in use has a value")
-}
-
-inline fn store<T>(edit contents: List<T?>, slot: Slot, take value: T) {
-  if slot < contents.size { contents[slot] = some(value) } else { contents.push(some(value)) }
 }
 
 internal fn OrderList.slot_of(self, handle: Handle<T>) -> Slot fails StaleHandle {
@@ -476,7 +457,7 @@ pub spec fn OrderList.index_of(self, place: Place<T>) -> Int {
 }
 
 pub spec fn OrderList.value_of(self, handle: Handle<T>) -> T? {
-  if @arena.has(handle) { @contents[@arena.slot(handle)] } else { none }
+  value_in(@contents, @arena, handle)
 }
 
 // How many more items can be inserted.

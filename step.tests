@@ -20,7 +20,7 @@ fn Recording.move(edit self, handle: Handle<Text>, place: Place<Text>) {
 
 fn Recording.remove(edit self, handle: Handle<Text>) {
   can_return = @step.record_removal(handle, @list.anchor_of(handle), @list.get(handle))
-  _ = @list.hide(handle)
+  _ = @list.detach(handle)
   if not can_return { @list.release(handle) }
 }
 

@@ -131,7 +131,7 @@ pub fn UndoList.remove(edit self, handle: Handle<T>) -> T fails StaleHandle {
   @history.open_step(edit @list)
   can_return = @history.record_removal(handle, anchor, @list.get(handle))
   @size -= 1
-  if can_return { @list.hide(handle) } else { @list.remove(handle) }
+  if can_return { @list.detach(handle) } else { @list.remove(handle) }
 }
 
 // Ends the step that has begun, if any, so that the next edit begins another.
