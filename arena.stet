@@ -1,5 +1,10 @@
 // Gives items numbered slots, and tells a handle to an item from one to an item that's gone. It
 // knows nothing of their values or their order.
+//
+// Once a handle has been issued, it's in one of three states, which the claims call by these words
+// throughout the package. The arena *has* its item. Or the item is *hidden*, so that its handle is
+// refused but it keeps its slot and can be *restored*. Or the handle has *expired*, which is for
+// good, and happens when a hidden item is *released* or the arena is cleared.
 import ./ring { Slot, head, max_slots }
 
 // Each slot has a generation, which goes up when an item is taken out and when the next is put in.
@@ -10,8 +15,8 @@ import ./ring { Slot, head, max_slots }
 // other can take that slot meanwhile, so it's safe to lower the generation again to restore it.
 const retired: u32 = 0xffff_fffd
 
-// A handle counts its slot from the arena's origin, which gives its address, and its generation
-// from the arena's floor. So raising either gives the same slots other handles.
+// A handle's address is its slot plus the arena's origin, and its stamp is its generation plus the
+// arena's floor. So raising either gives the same slots other handles.
 pub type Address = u32
 
 const address_count = 1 << 32
@@ -19,7 +24,7 @@ const address_count = 1 << 32
 // The floor stays below this, so that each slot lasts for at least 2^30 items.
 const floor_limit = 1 << 31
 
-// A handle's address is the low half of its bits, and its generation is the high half.
+// A handle's address is the low half of its bits, and its stamp is the high half.
 const per_generation: u64 = 1 << 32
 
 // Names one item of a list. It takes eight bytes, and can be copied, compared with == and used as a
@@ -30,7 +35,7 @@ Handle is Equal
 
 internal fn Handle.address(self) -> Address { u32(@bits % per_generation) }
 
-spec fn Handle.generation(self) -> u32 { u32(@bits / per_generation) }
+spec fn Handle.stamp(self) -> u32 { u32(@bits / per_generation) }
 
 // The item that a handle named is out of the list.
 pub data StaleHandle {}
@@ -135,7 +140,7 @@ pub fn Arena.add(edit self) -> Handle<T> fails Full {
   }
 
   claim if succeeds { @has(result) }
-  claim if succeeds { @keeps_all_but(result, old self) }
+  claim if succeeds { @keeps_state_of_all_but(result, old self) }
   claim if succeeds { @room() == (old self).room() - 1 }
 
   // A new slot is made only if there's no vacant one.
@@ -149,7 +154,9 @@ pub fn Arena.add(edit self) -> Handle<T> fails Full {
 // Has an item's handle refused, but keeps its slot until it's restored or released.
 pub inline fn Arena.hide(edit self, handle: Handle<T>) {
   proved require @has(handle)
-  claim @is_hidden(handle) and @keeps_all_but(handle, old self) and @holds_same_items(old self)
+  claim @is_hidden(handle)
+    and @keeps_state_of_all_but(handle, old self)
+    and @adds_and_releases_none(old self)
 
   slot = @slot(handle)
   if @generations.is_empty() {
@@ -164,7 +171,9 @@ pub inline fn Arena.hide(edit self, handle: Handle<T>) {
 // Brings a hidden item back under the same handle.
 pub fn Arena.restore(edit self, handle: Handle<T>) {
   proved require @is_hidden(handle)
-  claim @has(handle) and @keeps_all_but(handle, old self) and @holds_same_items(old self)
+  claim @has(handle)
+    and @keeps_state_of_all_but(handle, old self)
+    and @adds_and_releases_none(old self)
 
   slot = @slot(handle)
   @generations[slot] -= 1
@@ -174,7 +183,7 @@ pub fn Arena.restore(edit self, handle: Handle<T>) {
 // Takes a hidden item out for good, and frees its slot.
 pub inline fn Arena.release(edit self, handle: Handle<T>) {
   proved require @is_hidden(handle)
-  claim @has_expired(handle) and @keeps_all_but(handle, old self)
+  claim @has_expired(handle) and @keeps_state_of_all_but(handle, old self)
   claim @room() == (old self).room() + Int(not handle.is_last_in_slot())
   claim @slot_count == (old self).slot_count
   claim every slot: Slot {
@@ -194,9 +203,9 @@ pub inline fn Arena.release(edit self, handle: Handle<T>) {
 // room until half of them have gone.
 pub fn Arena.clear(edit self) {
   claim @slot_count == 1 and @generations.is_empty() and @vacant.is_empty()
-  claim every handle: Handle<T> { not @holds(handle) }
+  claim every handle: Handle<T> { not @has_or_hides(handle) }
   claim every handle: Handle<T> {
-    if (old self).holds(handle) or (old self).has_expired(handle) { @has_expired(handle) }
+    if (old self).has_or_hides(handle) or (old self).has_expired(handle) { @has_expired(handle) }
   }
 
   // It has all of its room again, until the upper half of the addresses is in use.
@@ -227,7 +236,7 @@ pub spec fn Arena.room(self) -> Int { @vacant.size + @slot_limit - @slot_count }
 pub spec fn Arena.is_full(self) -> Bool { @room() == 0 }
 
 // Whether a handle is the last of the 2^31 - 1 that its address has.
-internal spec fn Handle.is_last_in_slot(self) -> Bool { @generation() / 2 + 1 == (1 << 31) - 1 }
+internal spec fn Handle.is_last_in_slot(self) -> Bool { @stamp() / 2 + 1 == (1 << 31) - 1 }
 
 pub spec fn Arena.is_in_use(self, slot: Slot) -> Bool {
   head < slot < @slot_count and (@generations.get(slot) else 0) % 2 == 0
@@ -246,21 +255,22 @@ pub spec fn Arena.is_hidden(self, handle: Handle<T>) -> Bool {
     and @hidden.has(@slot(handle))
 }
 
-pub spec fn Arena.holds(self, handle: Handle<T>) -> Bool { @has(handle) or @is_hidden(handle) }
+pub spec fn Arena.has_or_hides(self, handle: Handle<T>) -> Bool {
+  @has(handle) or @is_hidden(handle)
+}
 
 // Whether a handle was left behind by clearing, or its slot has moved on to a later generation.
 // Either is for good.
 pub spec fn Arena.has_expired(self, handle: Handle<T>) -> Bool {
   handle.address() <= @origin()
-    or (handle.address() <= @last_address and handle.generation() < @floor())
+    or (handle.address() <= @last_address and handle.stamp() < @floor())
     or (@slot(handle) < @generations.size
       and @generation(handle) < @generations[@slot(handle)]
       and not @is_hidden(handle))
 }
 
-// Every other item is present, hidden or expired just as it was before, and no expired one has come
-// back.
-pub spec fn Arena.keeps_all_but(self, changed: Handle<T>, before: Arena<T>) -> Bool {
+// Every other handle is in the same state as before, and no expired one has come back.
+pub spec fn Arena.keeps_state_of_all_but(self, changed: Handle<T>, before: Arena<T>) -> Bool {
   every other: Handle<T> {
     (other == changed
         or (@has(other) == before.has(other)
@@ -271,12 +281,13 @@ pub spec fn Arena.keeps_all_but(self, changed: Handle<T>, before: Arena<T>) -> B
 }
 
 // No item has been added or released, though some may have been hidden or restored.
-pub spec fn Arena.holds_same_items(self, before: Arena<T>) -> Bool {
+pub spec fn Arena.adds_and_releases_none(self, before: Arena<T>) -> Bool {
   @slot_count == before.slot_count
     and @base == before.base
     and @room() == before.room()
     and (every slot: Slot { @is_taken(slot) == before.is_taken(slot) })
     and every handle: Handle<T> {
-      @holds(handle) == before.holds(handle) and @has_expired(handle) == before.has_expired(handle)
+      @has_or_hides(handle) == before.has_or_hides(handle)
+        and @has_expired(handle) == before.has_expired(handle)
     }
 }

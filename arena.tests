@@ -90,7 +90,7 @@ test "a slot's last item can be hidden and restored, and retires the slot once i
   expect arena.add() fails Full {}
 }
 
-test "a handle is only taken for an item if it has that item's address and generation" {
+test "a handle is only taken for an item if it has that item's address and stamp" {
   var arena = Arena<Int> {
     ..Arena<Int>.new(max_slots),
     base: 4 * per_generation + 3,
@@ -101,11 +101,11 @@ test "a handle is only taken for an item if it has that item's address and gener
   if each(false, true) { arena.remove(arena.add()) }
   expect arena.slot(sun) == 1 and sun.address() == 4 and arena.handle_at(1) == sun
 
-  generations: [u64; 5] = [0, 2, 4, 6, 0xffff_fffe]
+  stamps: [u64; 5] = [0, 2, 4, 6, 0xffff_fffe]
   addresses: [u64; 6] = [1, 2, 3, 4, 5, 0xffff_ffff]
-  for generation in generations {
+  for stamp in stamps {
     for address in addresses {
-      handle = Handle<Int> { bits: generation * per_generation + address }
+      handle = Handle<Int> { bits: stamp * per_generation + address }
       expect arena.has(handle) == (handle == sun)
     }
   }

@@ -31,8 +31,8 @@ pub inline fn take_out<T>(
   handle: Handle<T>,
 ) -> T {
   proved require are_contents_of(contents, arena) and arena.has(handle)
-  claim are_contents_of(contents, arena) and arena.holds_same_items(old arena)
-  claim arena.is_hidden(handle) and arena.keeps_all_but(handle, old arena)
+  claim are_contents_of(contents, arena) and arena.adds_and_releases_none(old arena)
+  claim arena.is_hidden(handle) and arena.keeps_state_of_all_but(handle, old arena)
   claim identical(some(result), value_in(old contents, old arena, handle))
   claim every other: Handle<T> {
     other == handle
@@ -46,7 +46,7 @@ pub inline fn take_out<T>(
 // Brings a hidden item back with this value.
 fn put_back<T>(edit arena: Arena<T>, edit contents: Contents<T>, handle: Handle<T>, take value: T) {
   proved require are_contents_of(contents, arena) and arena.is_hidden(handle)
-  claim are_contents_of(contents, arena) and arena.holds_same_items(old arena)
+  claim are_contents_of(contents, arena) and arena.adds_and_releases_none(old arena)
   claim identical(value_in(contents, arena, handle), some(old value))
   claim every other: Handle<T> {
     other == handle
@@ -64,7 +64,7 @@ pub fn take_out_all<T>(
   handles: Set<Handle<T>>,
 ) -> List<T> {
   proved require are_contents_of(contents, arena) and every handle in handles { arena.has(handle) }
-  claim are_contents_of(contents, arena) and arena.holds_same_items(old arena)
+  claim are_contents_of(contents, arena) and arena.adds_and_releases_none(old arena)
   claim result.size == handles.size
   claim every handle: Handle<T> {
     arena.has(handle) == ((old arena).has(handle) and not handles.has(handle))
@@ -81,7 +81,7 @@ pub fn take_out_all<T>(
   var values = List<T>()
   values.reserve(handles.size)
   for i in 0..handles.size {
-    invariant are_contents_of(contents, arena) and arena.holds_same_items(old arena)
+    invariant are_contents_of(contents, arena) and arena.adds_and_releases_none(old arena)
     invariant values.size == i
     invariant every handle: Handle<T> {
       if handles.position(handle) is some(at) and at < i {
@@ -107,7 +107,7 @@ pub fn put_back_all<T>(
 ) {
   proved require are_contents_of(contents, arena) and values.size == handles.size
   proved require every handle in handles { arena.is_hidden(handle) }
-  claim are_contents_of(contents, arena) and arena.holds_same_items(old arena)
+  claim are_contents_of(contents, arena) and arena.adds_and_releases_none(old arena)
   claim every handle: Handle<T> {
     arena.has(handle) == ((old arena).has(handle) or handles.has(handle))
   }
@@ -121,7 +121,7 @@ pub fn put_back_all<T>(
   }
 
   for i, value in take values {
-    invariant are_contents_of(contents, arena) and arena.holds_same_items(old arena)
+    invariant are_contents_of(contents, arena) and arena.adds_and_releases_none(old arena)
     invariant every handle: Handle<T> {
       if handles.position(handle) is some(at) and at < i {
         identical(value_in(contents, arena, handle), some((old values)[at]))

@@ -17,7 +17,8 @@ pub type History<T> {
   // The list's items before the oldest step, and then after each step.
   pub readonly versions: ProofOnly<List<List<Handle<T>>>> = proof_only([[]]),
   // The items that are out of the list and that a step can bring back, with their values.
-  pub readonly held: ProofOnly<SpecMap<Handle<T>, T>> = proof_only(SpecMap<Handle<T>, T>()),
+  pub readonly hidden_values: ProofOnly<SpecMap<Handle<T>, T>> =
+    proof_only(SpecMap<Handle<T>, T>()),
   // Every item that has been edited since the history began.
   pub readonly edited: ProofOnly<SpecSet<Handle<T>>> = proof_only(SpecSet<Handle<T>>()),
 }
@@ -32,23 +33,23 @@ pub type History<T> {
       if step.edited.has(handle) { @edited.has(handle) }
     }
   }
-  // The items that are held are just those that some step would bring back.
+  // The hidden items are just those that some step would bring back.
   claim every i, step in @steps.items() {
     every handle: Handle<T> {
-      if brings_back(step, i < @undo_count, handle) { @held.has(handle) }
+      if brings_back(step, i < @undo_count, handle) { @hidden_values.has(handle) }
     }
   }
   claim every handle: Handle<T> {
-    if @held.has(handle) {
+    if @hidden_values.has(handle) {
       any i, step in @steps.items() { brings_back(step, i < @undo_count, handle) }
     }
   }
   // A step has the values of just the items that it would bring back.
   claim every i, step in @steps.items() {
     if i < @undo_count {
-      are_values_of(step.values, step.removed, @held)
+      are_values_of(step.values, step.removed, @hidden_values)
     } else {
-      are_values_of(step.values, step.inserted, @held)
+      are_values_of(step.values, step.inserted, @hidden_values)
     }
   }
   claim every j in 0..@steps.size {
@@ -62,16 +63,16 @@ spec fn brings_back<T>(step: Step<T>, is_done: Bool, handle: Handle<T>) -> Bool 
 spec fn are_values_of<T>(
   values: [T],
   handles: Set<Handle<T>>,
-  held: SpecMap<Handle<T>, T>,
+  hidden_values: SpecMap<Handle<T>, T>,
 ) -> Bool {
   values.size == handles.size and every handle: Handle<T> {
     if handles.has(handle) {
-      identical(held.get(handle), value_among(values, handles, handle))
+      identical(hidden_values.get(handle), value_among(values, handles, handle))
     }
   }
 }
 
-// An item is inserted once, and then removed once, so no two steps ever hold the same one.
+// An item is inserted once, and then removed once, so no two steps would bring back the same one.
 spec fn can_precede<T>(earlier: Step<T>, later: Step<T>) -> Bool {
   every handle: Handle<T> {
     not (earlier.inserted.has(handle) and later.inserted.has(handle))
@@ -88,11 +89,11 @@ pub fn History.end_step(edit self) { @is_step_open = false }
 
 // Begins a step for an edit to join, unless one has begun.
 pub fn History.open_step(edit self, edit list: OrderList<T>) {
-  proved require @holds_hidden_items_of(list)
-  claim @holds_hidden_items_of(list) and list.keeps_all_but_released(old list)
+  proved require @hides_same_items_as(list)
+  claim @hides_same_items_as(list) and list.has_only_released(old list)
   claim @is_step_open and @versions == (old self).past_after_edit() + [(old self).present()]
   claim @step_limit == old @step_limit and identical(@edited, old @edited)
-  claim @keeps_values(old self)
+  claim @keeps_hidden_values(old self)
 
   if @is_step_open { return }
   @forget_undone(edit list)
@@ -108,9 +109,9 @@ pub fn History.record_insert(
   anchor: Address,
   items: ProofOnly<List<Handle<T>>>,
 ) {
-  proved require @is_step_open and not @edited.has(handle) and not @held.has(handle)
+  proved require @is_step_open and not @edited.has(handle) and not @hidden_values.has(handle)
   proved require is_anchored(items, handle, anchor) and lacking(items, handle) == @present()
-  claim @extends(old self, handle, items) and identical(@held, old @held)
+  claim @extends(old self, handle, items) and identical(@hidden_values, old @hidden_values)
 
   @steps[@undo_count - 1].record_insert(handle, anchor, items)
   @versions = proof_only(@versions.with_item_at(@undo_count, items))
@@ -127,7 +128,7 @@ pub fn History.record_move(
   proved require @is_step_open and lacking(items, handle) == lacking(@present(), handle)
   proved require is_anchored(@present(), handle, old_anchor)
     and is_anchored(items, handle, new_anchor)
-  claim @extends(old self, handle, items) and identical(@held, old @held)
+  claim @extends(old self, handle, items) and identical(@hidden_values, old @hidden_values)
 
   @steps[@undo_count - 1].record_move(handle, old_anchor, new_anchor, items)
   @versions = proof_only(@versions.with_item_at(@undo_count, items))
@@ -145,22 +146,31 @@ pub fn History.record_removal<T: Copy>(
 
   spec items = lacking((old self).present(), handle)
 
-  proved require @is_step_open and is_anchored(@present(), handle, anchor) and not @held.has(handle)
+  proved require @is_step_open
+    and is_anchored(@present(), handle, anchor)
+    and not @hidden_values.has(handle)
   claim @extends(old self, handle, items)
-  claim identical(@held, if result { (old @held).with_entry(handle, value) } else { old @held })
+  claim identical(
+    @hidden_values,
+    if result { (old @hidden_values).with_entry(handle, value) } else { old @hidden_values },
+  )
 
   can_return = @steps[@undo_count - 1].record_removal(handle, anchor, value)
   @versions = proof_only(@versions.with_item_at(@undo_count, items))
   @edited = proof_only(@edited.with_key(handle))
-  @held = proof_only(if can_return { @held.with_entry(handle, value) } else { @held })
+  @hidden_values =
+    proof_only(if can_return { @hidden_values.with_entry(handle, value) } else { @hidden_values })
   can_return
 }
 
 pub fn History.undo(edit self, edit list: OrderList<T>) -> Bool {
   proved require @is_of(list)
-  claim @is_of(list) and list.holds_same_items(old list)
+  claim @is_of(list) and list.adds_and_releases_none(old list)
   claim every handle: Handle<T> {
-    identical(@value_of(handle, list), (old self).value_of(handle, old list))
+    identical(
+      @value_even_if_hidden(handle, list),
+      (old self).value_even_if_hidden(handle, old list),
+    )
   }
 
   claim result == (old @undo_count > 0)
@@ -172,7 +182,7 @@ pub fn History.undo(edit self, edit list: OrderList<T>) -> Bool {
 
   if @undo_count == 0 { return false }
   edit step = @steps[@undo_count - 1]
-  @held = proof_only(exchanged(@held, step.removed, step.inserted, list))
+  @hidden_values = proof_only(exchanged(@hidden_values, step.removed, step.inserted, list))
   list.replay(edit step, :undo)
   @undo_count -= 1
   @is_step_open = false
@@ -181,9 +191,12 @@ pub fn History.undo(edit self, edit list: OrderList<T>) -> Bool {
 
 pub fn History.redo(edit self, edit list: OrderList<T>) -> Bool {
   proved require @is_of(list)
-  claim @is_of(list) and list.holds_same_items(old list)
+  claim @is_of(list) and list.adds_and_releases_none(old list)
   claim every handle: Handle<T> {
-    identical(@value_of(handle, list), (old self).value_of(handle, old list))
+    identical(
+      @value_even_if_hidden(handle, list),
+      (old self).value_even_if_hidden(handle, old list),
+    )
   }
 
   claim result == ((old self).redo_count() > 0)
@@ -195,7 +208,7 @@ pub fn History.redo(edit self, edit list: OrderList<T>) -> Bool {
 
   if @redo_count() == 0 { return false }
   edit step = @steps[@undo_count]
-  @held = proof_only(exchanged(@held, step.inserted, step.removed, list))
+  @hidden_values = proof_only(exchanged(@hidden_values, step.inserted, step.removed, list))
   list.replay(edit step, :redo)
   @undo_count += 1
   true
@@ -203,13 +216,13 @@ pub fn History.redo(edit self, edit list: OrderList<T>) -> Bool {
 
 pub fn History.clear(edit self, edit list: OrderList<T>) {
   proved require @is_of(list)
-  claim @is_of(list) and list.keeps_all_but_released(old list)
+  claim @is_of(list) and list.has_only_released(old list)
   claim @versions == [(old self).present()] and @step_limit == old @step_limit
 
   @end_step()
   @forget_undone(edit list)
   while @undo_count > 0 {
-    invariant @is_of(list) and list.keeps_all_but_released(old list)
+    invariant @is_of(list) and list.has_only_released(old list)
     invariant not @is_step_open and @redo_count() == 0 and @step_limit == old @step_limit
     decreases @undo_count
 
@@ -242,13 +255,13 @@ fn History.free_spare_room(edit self) {
 
 // Forgets every step that could be redone.
 fn History.forget_undone(edit self, edit list: OrderList<T>) {
-  proved require @holds_hidden_items_of(list)
-  claim @holds_hidden_items_of(list) and list.keeps_all_but_released(old list)
-  claim @versions == (old @versions)[..@undo_count + 1] and @keeps_values(old self)
+  proved require @hides_same_items_as(list)
+  claim @hides_same_items_as(list) and list.has_only_released(old list)
+  claim @versions == (old @versions)[..@undo_count + 1] and @keeps_hidden_values(old self)
 
   while @redo_count() > 0 {
-    invariant @holds_hidden_items_of(list) and list.keeps_all_but_released(old list)
-    invariant @versions.is_prefix_of(old @versions) and @keeps_values(old self)
+    invariant @hides_same_items_as(list) and list.has_only_released(old list)
+    invariant @versions.is_prefix_of(old @versions) and @keeps_hidden_values(old self)
     decreases @steps.size
 
     @forget_newest(edit list)
@@ -257,39 +270,39 @@ fn History.forget_undone(edit self, edit list: OrderList<T>) {
 
 // Forgets the step that would be redone last.
 fn History.forget_newest(edit self, edit list: OrderList<T>) {
-  proved require @holds_hidden_items_of(list) and @redo_count() > 0
-  claim @holds_hidden_items_of(list) and list.keeps_all_but_released(old list)
-  claim @versions == (old @versions)[..old @steps.size] and @keeps_values(old self)
+  proved require @hides_same_items_as(list) and @redo_count() > 0
+  claim @hides_same_items_as(list) and list.has_only_released(old list)
+  claim @versions == (old @versions)[..old @steps.size] and @keeps_hidden_values(old self)
 
   step = @steps.pop_back() else panic("there's a step to redo")
   release_all(edit list, step.inserted)
   @versions = proof_only(@versions[..@steps.size + 1])
-  @held = proof_only(@held.filter((handle, _) => not step.inserted.has(handle)))
+  @hidden_values = proof_only(@hidden_values.filter((handle, _) => not step.inserted.has(handle)))
 }
 
 // Forgets the step that would be undone last.
 fn History.forget_oldest(edit self, edit list: OrderList<T>) {
-  proved require @holds_hidden_items_of(list) and @undo_count > 0 and not @is_step_open
-  claim @holds_hidden_items_of(list) and list.keeps_all_but_released(old list)
+  proved require @hides_same_items_as(list) and @undo_count > 0 and not @is_step_open
+  claim @hides_same_items_as(list) and list.has_only_released(old list)
   claim @versions == (old @versions)[1..] and @undo_count == old @undo_count - 1
-  claim @keeps_values(old self)
+  claim @keeps_hidden_values(old self)
 
   step = @steps.pop_front() else panic("there's a step to undo")
   @undo_count -= 1
   release_all(edit list, step.removed)
   @versions = proof_only(@versions[1..])
-  @held = proof_only(@held.filter((handle, _) => not step.removed.has(handle)))
+  @hidden_values = proof_only(@hidden_values.filter((handle, _) => not step.removed.has(handle)))
 }
 
 fn release_all<T>(edit list: OrderList<T>, handles: Set<Handle<T>>) {
   proved require every handle in handles { list.is_hidden(handle) }
-  claim list.keeps_all_but_released(old list)
+  claim list.has_only_released(old list)
   claim every other: Handle<T> {
     list.is_hidden(other) == ((old list).is_hidden(other) and not handles.has(other))
   }
 
   for handle in handles {
-    invariant list.keeps_all_but_released(old list)
+    invariant list.has_only_released(old list)
     invariant every other: Handle<T> {
       list.is_hidden(other)
         == ((old list).is_hidden(other) and (_rest.has(other) or not handles.has(other)))
@@ -315,24 +328,26 @@ pub spec fn History.past_after_edit(self) -> [List<Handle<T>>] {
 
 // Whether this is a list's own history, and is up to date.
 pub spec fn History.is_of(self, list: OrderList<T>) -> Bool {
-  @present() == list.items and @holds_hidden_items_of(list) and every handle: Handle<T> {
+  @present() == list.items and @hides_same_items_as(list) and every handle: Handle<T> {
     if @edited.has(handle) { list.has_issued(handle) and list.has_slot_for(handle) }
   }
 }
 
-pub spec fn History.holds_hidden_items_of(self, list: OrderList<T>) -> Bool {
-  every handle: Handle<T> { @held.has(handle) == list.is_hidden(handle) }
+pub spec fn History.hides_same_items_as(self, list: OrderList<T>) -> Bool {
+  every handle: Handle<T> { @hidden_values.has(handle) == list.is_hidden(handle) }
 }
 
-// An item's value, whether it's in the list or a step holds it.
-pub spec fn History.value_of(self, handle: Handle<T>, list: OrderList<T>) -> T? {
-  if @held.has(handle) { @held.get(handle) } else { list.value_of(handle) }
+// An item's value, whether it's in the list or hidden.
+pub spec fn History.value_even_if_hidden(self, handle: Handle<T>, list: OrderList<T>) -> T? {
+  if @hidden_values.has(handle) { @hidden_values.get(handle) } else { list.value_of(handle) }
 }
 
-// Each item that's still held has the value that it had earlier.
-pub spec fn History.keeps_values(self, earlier: History<T>) -> Bool {
+// Each item that's still hidden has the value that it had earlier.
+pub spec fn History.keeps_hidden_values(self, earlier: History<T>) -> Bool {
   every handle: Handle<T> {
-    if @held.has(handle) { identical(@held.get(handle), earlier.held.get(handle)) }
+    if @hidden_values.has(handle) {
+      identical(@hidden_values.get(handle), earlier.hidden_values.get(handle))
+    }
   }
 }
 
@@ -347,9 +362,9 @@ pub spec fn History.extends(
     and identical(@edited, earlier.edited.with_key(handle))
 }
 
-// What's held once some items have come back, and others have left this list with their values.
+// The hidden values once some items have come back, and others have left this list.
 spec fn exchanged<T>(
-  held: SpecMap<Handle<T>, T>,
+  hidden_values: SpecMap<Handle<T>, T>,
   returning: Set<Handle<T>>,
   leaving: Set<Handle<T>>,
   list: OrderList<T>,
@@ -362,28 +377,28 @@ spec fn exchanged<T>(
       } else if returning.has(handle) {
         none
       } else {
-        held.get(handle)
+        hidden_values.get(handle)
       },
     )
   }
 
-  with_values(held.filter((handle, _) => not returning.has(handle)), leaving.keys(), list)
+  with_values(hidden_values.filter((handle, _) => not returning.has(handle)), leaving.keys(), list)
 }
 
 spec fn with_values<T>(
-  held: SpecMap<Handle<T>, T>,
+  hidden_values: SpecMap<Handle<T>, T>,
   handles: [Handle<T>],
   list: OrderList<T>,
 ) -> SpecMap<Handle<T>, T> {
   claim every handle: Handle<T> {
     identical(
       result.get(handle),
-      if handles.has(handle) { list.value_of(handle) } else { held.get(handle) },
+      if handles.has(handle) { list.value_of(handle) } else { hidden_values.get(handle) },
     )
   }
 
-  last = handles.last() else return held
-  others = with_values(held, handles[..handles.size - 1], list)
+  last = handles.last() else return hidden_values
+  others = with_values(hidden_values, handles[..handles.size - 1], list)
   if list.value_of(last) is some(value) {
     others.with_entry(last, value)
   } else {

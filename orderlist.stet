@@ -336,7 +336,9 @@ internal inline fn OrderList.detach(edit self, handle: Handle<T>) -> T {
 
   proved require @has(handle)
   claim @items == (old @items).without(at) and identical(some(result), (old self).value_of(handle))
-  claim @is_hidden(handle) and @keeps_all_but(handle, old self) and @holds_same_items(old self)
+  claim @is_hidden(handle)
+    and @keeps_all_but(handle, old self)
+    and @adds_and_releases_none(old self)
 
   @chain.unlink(@arena.slot(handle))
   spec others = @items.without(at)
@@ -371,7 +373,7 @@ internal fn OrderList.replay(edit self, edit step: Step<T>, direction: Direction
     if step.edited.has(handle) { @has_slot_for(handle) }
   }
 
-  claim @items == step.outcome(direction) and @holds_same_items(old self)
+  claim @items == step.outcome(direction) and @adds_and_releases_none(old self)
   claim step.values.size == step.leaving(direction).size
   claim every handle: Handle<T> {
     if step.leaving(direction).has(handle) {
@@ -473,7 +475,7 @@ pub spec fn OrderList.is_hidden(self, handle: Handle<T>) -> Bool { @arena.is_hid
 
 // Whether a handle has been used, so that no insert will return it again.
 pub spec fn OrderList.has_issued(self, handle: Handle<T>) -> Bool {
-  @arena.holds(handle) or @has_expired(handle)
+  @arena.has_or_hides(handle) or @has_expired(handle)
 }
 
 pub spec fn OrderList.has_slot_for(self, handle: Handle<T>) -> Bool { @arena.has_slot_for(handle) }
@@ -481,19 +483,19 @@ pub spec fn OrderList.has_slot_for(self, handle: Handle<T>) -> Bool { @arena.has
 // No value is kept, and every handle that had been used before has expired.
 pub spec fn OrderList.has_left_behind(self, before: OrderList<T>) -> Bool {
   every handle: Handle<T> {
-    not @arena.holds(handle) and (@has_expired(handle) or not before.has_issued(handle))
+    not @arena.has_or_hides(handle) and (@has_expired(handle) or not before.has_issued(handle))
   }
 }
 
 // No item has been added or released, though some may have left or come back.
-pub spec fn OrderList.holds_same_items(self, before: OrderList<T>) -> Bool {
-  @arena.holds_same_items(before.arena)
+pub spec fn OrderList.adds_and_releases_none(self, before: OrderList<T>) -> Bool {
+  @arena.adds_and_releases_none(before.arena)
 }
 
 // Every other item is in the list or hidden just as it was before, with the same value, and no
 // expired handle has come back.
 pub spec fn OrderList.keeps_all_but(self, changed: Handle<T>, before: OrderList<T>) -> Bool {
-  @arena.keeps_all_but(changed, before.arena) and every other: Handle<T> {
+  @arena.keeps_state_of_all_but(changed, before.arena) and every other: Handle<T> {
     other == changed or identical(@value_of(other), before.value_of(other))
   }
 }
@@ -511,7 +513,7 @@ pub spec fn OrderList.keeps_or_releases(self, handle: Handle<T>, before: OrderLi
 }
 
 // Nothing has changed, except that hidden items may have been released.
-pub spec fn OrderList.keeps_all_but_released(self, before: OrderList<T>) -> Bool {
+pub spec fn OrderList.has_only_released(self, before: OrderList<T>) -> Bool {
   @items == before.items
     and @room() >= before.room()
     and @arena.origin() == before.arena.origin()

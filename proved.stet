@@ -250,7 +250,8 @@ fn attempt_undoable(edit list: UndoList<Text>, change: Change) {
 
 fn write_undoable(edit list: UndoList<Text>, handle: Handle<Text>, value: Text) {
   claim if fails { identical(list, old list) }
-  claim list.list.keeps_all_but(handle, (old list).list) and list.keeps_all_but(handle, old list)
+  claim list.list.keeps_all_but(handle, (old list).list)
+    and list.keeps_or_releases_all_but(handle, old list)
 
   list.get(handle) = value
 }
@@ -297,9 +298,9 @@ fn act(edit list: UndoList<Text>, action: Action) {
 
   claim every handle: Handle<Text> {
     (action is :change(:overwrite(other, _)) and other == handle)
-      or (old list).held_value(handle) is none
+      or (old list).value_even_if_hidden(handle) is none
       or list.list.has_expired(handle)
-      or list.held_value(handle) == (old list).held_value(handle)
+      or list.value_even_if_hidden(handle) == (old list).value_even_if_hidden(handle)
   }
 
   match action {
@@ -324,7 +325,7 @@ pub fn insert_then_act(
 
   handle = list.insert(value, place)
   for action in actions {
-    invariant list.list.has_expired(handle) or list.held_value(handle) == some(value)
+    invariant list.list.has_expired(handle) or list.value_even_if_hidden(handle) == some(value)
 
     if action is :change(:overwrite(other, _)) and other == handle { continue }
     act(edit list, action)

@@ -50,7 +50,7 @@ pub fn UndoList.insert(edit self, take value: T, place: Place<T>) -> Handle<T>
   claim if succeeds { not before.has_issued(result) }
   claim if succeeds { identical(@list.value_of(result), some(old value)) }
   claim if succeeds {
-    @has_recorded_edit(old self) and @keeps_all_but(result, old self)
+    @has_recorded_edit(old self) and @keeps_or_releases_all_but(result, old self)
   }
 
   claim never panics
@@ -104,7 +104,7 @@ pub fn UndoList.move(edit self, handle: Handle<T>, place: Place<T>) fails StaleH
   prove @history.present() == @list.items
   prove @list.has_issued(handle)
   prove @list.has_slot_for(handle)
-  prove @history.holds_hidden_items_of(@list)
+  prove @history.hides_same_items_as(@list)
   prove @history.is_of(@list)
 }
 
@@ -118,11 +118,11 @@ pub fn UndoList.remove(edit self, handle: Handle<T>) -> T fails StaleHandle {
   claim if succeeds { @list.items == before.items.without(before.position(handle)) }
   claim if succeeds { identical(some(result), before.value_of(handle)) }
   claim if succeeds {
-    @list.has_expired(handle) or identical(@held_value(handle), some(result))
+    @list.has_expired(handle) or identical(@value_even_if_hidden(handle), some(result))
   }
 
   claim if succeeds {
-    @has_recorded_edit(old self) and @keeps_all_but(handle, old self)
+    @has_recorded_edit(old self) and @keeps_or_releases_all_but(handle, old self)
   }
 
   claim never panics
@@ -138,7 +138,7 @@ pub fn UndoList.remove(edit self, handle: Handle<T>) -> T fails StaleHandle {
 pub fn UndoList.end_step(edit self) {
   claim not @is_step_open() and @keeps_steps(old self)
   claim @undo_count() == (old self).undo_count() and identical(@list, old @list)
-  claim @holds_same_items(old self)
+  claim @list.adds_and_releases_none(old @list) and @keeps_every_value(old self)
 
   @history.end_step()
 }
@@ -154,7 +154,7 @@ pub fn UndoList.undo(edit self) -> Bool {
   }
 
   claim @keeps_steps(old self) and @list.items == @versions()[@undo_count()]
-  claim @holds_same_items(old self)
+  claim @list.adds_and_releases_none(old @list) and @keeps_every_value(old self)
   claim terminates
   claim never panics
 
@@ -174,7 +174,7 @@ pub fn UndoList.redo(edit self) -> Bool {
   }
 
   claim @keeps_steps(old self) and @list.items == @versions()[@undo_count()]
-  claim @holds_same_items(old self)
+  claim @list.adds_and_releases_none(old @list) and @keeps_every_value(old self)
   claim terminates
   claim never panics
 
@@ -186,7 +186,7 @@ pub fn UndoList.redo(edit self) -> Bool {
 // Forgets every step, and leaves the items as they are.
 pub fn UndoList.clear_history(edit self) {
   claim @undo_count() == 0 and @redo_count() == 0 and not @is_step_open()
-  claim @list.keeps_all_but_released(old @list) and @step_limit() == (old self).step_limit()
+  claim @list.has_only_released(old @list) and @step_limit() == (old self).step_limit()
   claim every handle: Handle<T> { not @list.is_hidden(handle) }
   claim never panics
 
@@ -254,7 +254,9 @@ pub spec fn UndoList.versions(self) -> [List<Handle<T>>] { @history.versions }
 pub spec fn UndoList.step_limit(self) -> Int { @history.step_limit }
 
 // The value of an item that's in the list, or that a step can bring back.
-pub spec fn UndoList.held_value(self, handle: Handle<T>) -> T? { @history.value_of(handle, @list) }
+pub spec fn UndoList.value_even_if_hidden(self, handle: Handle<T>) -> T? {
+  @history.value_even_if_hidden(handle, @list)
+}
 
 // Whether the next edit joins the last step.
 pub spec fn UndoList.is_step_open(self) -> Bool { @history.is_step_open }
@@ -272,18 +274,24 @@ pub spec fn UndoList.has_recorded_edit(self, before: UndoList<T>) -> Bool {
 }
 
 // Every other item is just as it was before, unless it was hidden and has now been released.
-pub spec fn UndoList.keeps_all_but(self, changed: Handle<T>, before: UndoList<T>) -> Bool {
+pub spec fn UndoList.keeps_or_releases_all_but(
+  self,
+  changed: Handle<T>,
+  before: UndoList<T>,
+) -> Bool {
   every other: Handle<T> { other == changed or @keeps_or_releases(other, before) }
 }
 
 // An item is just as it was before, unless it was hidden and its handle has now expired.
 pub spec fn UndoList.keeps_or_releases(self, handle: Handle<T>, before: UndoList<T>) -> Bool {
   @list.keeps_or_releases(handle, before.list)
-    and (@list.has_expired(handle) or identical(@held_value(handle), before.held_value(handle)))
+    and (@list.has_expired(handle)
+      or identical(@value_even_if_hidden(handle), before.value_even_if_hidden(handle)))
 }
 
-// No item has been added, released or given another value, though some may have left or come back.
-pub spec fn UndoList.holds_same_items(self, before: UndoList<T>) -> Bool {
-  @list.holds_same_items(before.list)
-    and every handle: Handle<T> { identical(@held_value(handle), before.held_value(handle)) }
+// Every item has the value that it had before, whether it's in the list or hidden.
+pub spec fn UndoList.keeps_every_value(self, before: UndoList<T>) -> Bool {
+  every handle: Handle<T> {
+    identical(@value_even_if_hidden(handle), before.value_even_if_hidden(handle))
+  }
 }
