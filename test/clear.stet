@@ -1,15 +1,12 @@
 // Holds a cleared list to a new list's memory, and a clearing's time to what the list has held
 // since the last one.
 import orderlist { Handle, OrderList, UndoList }
-import runtime
-import tasks
+import ./metering { check_growth, memory_left, slack_bytes, with_memory_counted }
 
-const slack_bytes = 64 << 10
 const size = 2_000_000
 const picture_bytes = 4 << 20
 const time_limit = 10s
 
-data TooMuchMemory { after: Text, bytes: Int }
 data TooSlow { time: Duration }
 data WrongItems {}
 
@@ -53,21 +50,10 @@ fn Numbers.clear(edit self) {
   }
 }
 
-// Each reading of the memory is followed by this, since the list would otherwise be freed by then.
 fn Numbers.check_items(self, from: Int, to: Int) {
   if @list().values().map(n => copy n) != List.filled_by(to - from, i => from + i) {
     fail WrongItems {}
   }
-}
-
-fn memory_left() -> Int {
-  runtime.read(:memory_left) else panic("the task has a memory limit")
-}
-
-fn check_growth(after: Str, left_before: Int, allowed: Int) {
-  bytes = left_before - memory_left()
-  Console.print("{after}: {bytes} bytes more")
-  if bytes >= allowed { fail TooMuchMemory { after, bytes } }
 }
 
 fn check_pictures() {
@@ -78,7 +64,7 @@ fn check_pictures() {
   list.end_step()
   _ = list.remove(first)
   list.clear()
-  check_growth("clearing two pictures", left_when_new, slack_bytes)
+  check_growth(list, "clearing two pictures", left_when_new, slack_bytes)
   if list.has(first) or list.undo() { fail WrongItems {} }
 }
 
@@ -89,11 +75,11 @@ fn check_half_removed(has_history: Bool) {
   numbers.append(0, size)
   numbers.remove_evens()
   numbers.clear()
-  check_growth("clearing a list that's half removed", left_when_new, slack_bytes)
+  check_growth(numbers, "clearing a list that's half removed", left_when_new, slack_bytes)
   numbers.check_items(0, 0)
 
   numbers.append(0, 1000)
-  check_growth("refilling it with 1,000", left_before, 256 << 10)
+  check_growth(numbers, "refilling it with 1,000", left_before, 256 << 10)
   numbers.check_items(0, 1000)
 }
 
@@ -108,7 +94,7 @@ fn check_many_clearings(has_history: Bool) {
   }
 
   time = Clock.monotonic() - start
-  check_growth("a million clearings, in {time.ms()} ms", left_when_new, slack_bytes)
+  check_growth(numbers, "a million clearings, in {time.ms()} ms", left_when_new, slack_bytes)
   numbers.check_items(1, 4)
   if time > time_limit { fail TooSlow { time } }
 }
@@ -119,13 +105,12 @@ fn check_many_steps() {
   left_when_new = memory_left()
   for n in 0..200_000 { numbers.append(n, n + 1) }
   numbers.clear()
-  check_growth("clearing 200,000 steps", left_when_new, slack_bytes)
+  check_growth(numbers, "clearing 200,000 steps", left_when_new, slack_bytes)
   numbers.check_items(0, 0)
 }
 
 fn main() {
-  // A task's memory is only counted if it has a limit. This one is far above what's checked.
-  tasks.isolated(limits: tasks.Limits { memory: 4 << 30 }, () => {
+  with_memory_counted(() => {
     check_pictures()
     check_many_steps()
     for has_history in [false, true] {

@@ -3,8 +3,7 @@
 // each that its own steps can bring back.
 import orderlist { Handle, UndoList }
 import random
-import runtime
-import tasks
+import ./metering { memory_left, with_memory_counted }
 
 // One of these outweighs all else that a list takes here.
 const picture_bytes = 256 << 10
@@ -20,10 +19,6 @@ data WrongValue {}
 type Trial { drawing: Drawing, rng: random.Rng, shades: Map<Handle<Picture>, u8> = Map() }
 
 fn new_picture(shade: u8) -> Picture { List.filled(picture_bytes, shade) }
-
-fn memory_left() -> Int {
-  runtime.read(:memory_left) else panic("the task has a memory limit")
-}
 
 fn check_count(of: Str, left_before: Int, expected: Int) {
   values = (left_before - memory_left() + picture_bytes / 2) / picture_bytes
@@ -87,8 +82,7 @@ fn Trial.check(self, left_at_start: Int) {
 }
 
 fn main() {
-  // A task's memory is only counted if it has a limit. This one is far above what's checked.
-  tasks.isolated(limits: tasks.Limits { memory: 4 << 30 }, () => {
+  with_memory_counted(() => {
     for step_limit in [1, 2, 5, 100] {
       left_at_start = memory_left()
       var trial = Trial { drawing: Drawing.new(step_limit), rng: random.new(step_limit) }

@@ -1,36 +1,31 @@
 // Holds a list to twice the memory that its items need, after every call and at every size on the
-// way to millions. What counts is the memory that it has asked for, touched or not, since that's
-// what a task's limit and the system go by.
+// way to millions.
 import orderlist { Handle, OrderList }
-import runtime
-import tasks
+import ./metering { memory_left, with_memory_counted }
 
 // README.md's 18 bytes for an item, and 4 more once it's removed.
 const bytes_per_item = 22
 
 // The allocator's own overhead was seen to reach 18 KB, and doesn't grow with the list.
-const slack_bytes = 32 << 10
+const overhead_bytes = 32 << 10
 
-type History = grown | with_removals | refilled | copied
+// How a list gets to its size.
+type Growth = steady | with_removals | refilled | copied
 
 type Polygon { corners: [(F64, F64); 8] }
 
-data TooMuchMemory { history: History, value_bytes: Int, most_items: Int, bytes: Int }
+data TooMuchMemory { growth: Growth, value_bytes: Int, most_items: Int, bytes: Int }
 
 // Watches the memory that the task has asked for since the meter was made.
-type Meter { history: History, value_bytes: Int, left_at_start: Int, most_items: Int = 0 }
-
-fn memory_left() -> Int {
-  runtime.read(:memory_left) else panic("the task has a memory limit")
-}
+type Meter { growth: Growth, value_bytes: Int, left_at_start: Int, most_items: Int = 0 }
 
 fn Meter.check(edit self, size: Int) {
   @most_items = max(@most_items, size)
   bytes = @left_at_start - memory_left()
 
-  if bytes > 2 * @most_items * (bytes_per_item + @value_bytes) + slack_bytes {
+  if bytes > 2 * @most_items * (bytes_per_item + @value_bytes) + overhead_bytes {
     fail TooMuchMemory {
-      history: @history,
+      growth: @growth,
       value_bytes: @value_bytes,
       most_items: @most_items,
       bytes,
@@ -42,7 +37,7 @@ fn grow<T: Copy + Owned>(edit list: OrderList<T>, value: T, size: Int, edit mete
   while list.size < size {
     _ = list.insert(value, :back)
     meter.check(list.size)
-    if meter.history == :with_removals and list.size % 3 == 0 {
+    if meter.growth == :with_removals and list.size % 3 == 0 {
       _ = list.remove(oldest(list))
       meter.check(list.size)
       _ = list.insert(value, :back)
@@ -59,19 +54,19 @@ fn optional_bytes<T: Copy + Owned>(value: T) -> Int {
   (left_before - memory_left() + plain.size / 2) / plain.size  // This rounds off the overhead.
 }
 
-fn measure<T: Copy + Owned>(history: History, value: T, size: Int) {
+fn measure<T: Copy + Owned>(growth: Growth, value: T, size: Int) {
   value_bytes = optional_bytes(value)
-  var meter = Meter { history, value_bytes, left_at_start: memory_left() }
+  var meter = Meter { growth, value_bytes, left_at_start: memory_left() }
   var list = OrderList<T>.new()
   grow(edit list, value, size / 3, edit meter)
-  while history == :refilled and not list.is_empty() {
+  while growth == :refilled and not list.is_empty() {
     _ = list.remove(oldest(list))
     meter.check(list.size)
   }
 
-  if history == :copied {
+  if growth == :copied {
     // The original is still there, so the copy is measured from here.
-    var copy_meter = Meter { history, value_bytes, left_at_start: memory_left() }
+    var copy_meter = Meter { growth, value_bytes, left_at_start: memory_left() }
     var duplicate = copy list
     grow(edit duplicate, value, size, edit copy_meter)
   }
@@ -80,13 +75,11 @@ fn measure<T: Copy + Owned>(history: History, value: T, size: Int) {
 }
 
 fn main() {
-  // A task's memory is only counted if it has a limit. This one is far above what's checked.
-  limits = tasks.Limits { memory: 4 << 30 }
-  for history in History.all {
-    tasks.isolated(limits: limits, () => {
-      measure(history, u8(0), 1 << 22)
-      measure(history, 0, 1 << 22)
-      measure(history, Polygon { corners: [(0.0, 0.0); 8] }, 1 << 19)
+  for growth in Growth.all {
+    with_memory_counted(() => {
+      measure(growth, u8(0), 1 << 22)
+      measure(growth, 0, 1 << 22)
+      measure(growth, Polygon { corners: [(0.0, 0.0); 8] }, 1 << 19)
     })
   }
 }

@@ -1,31 +1,17 @@
 // Holds a snapshot, which is a copy of an UndoList's `list`, to the memory of the items in it. The
 // values of those that are out have to stay with the history, and come back without being copied.
 import orderlist { Handle, OrderList, UndoList }
-import runtime
-import tasks
+import ./metering { check_growth, memory_left, slack_bytes, with_memory_counted }
 
-const slack_bytes = 64 << 10
 const picture_bytes = 4_000_000
 
 type Picture = List<u8>
 
-data TooMuchMemory { of: Text, bytes: Int, allowed: Int }
 data TooSlow { time: Duration }
 data WrongItems {}
 
 fn new_picture(shade: u8) -> Picture { List.filled(picture_bytes, shade) }
 
-fn memory_left() -> Int {
-  runtime.read(:memory_left) else panic("the task has a memory limit")
-}
-
-fn check_growth(of: Str, left_before: Int, allowed: Int) {
-  bytes = left_before - memory_left()
-  Console.print("{of}: {bytes} bytes")
-  if bytes > allowed + slack_bytes { fail TooMuchMemory { of, bytes, allowed } }
-}
-
-// Each reading of the memory is followed by this, since the list would otherwise be freed by then.
 fn check_items(list: OrderList<Picture>, expected: [(Handle<Picture>, u8)]) {
   if list.handles().list() != expected.map(item => item.0) { fail WrongItems {} }
   for (handle, shade) in expected {
@@ -44,7 +30,7 @@ fn snapshot_after_removals() -> OrderList<Picture> {
 fn check_removed() {
   left_before = memory_left()
   snapshot = snapshot_after_removals()
-  check_growth("a snapshot after removing ten pictures", left_before, 0)
+  check_growth(snapshot, "a snapshot after removing ten pictures", left_before, slack_bytes)
   check_items(snapshot, [])
 }
 
@@ -57,7 +43,8 @@ fn check_undone() {
 
   left_before = memory_left()
   snapshot = copy drawing.list
-  check_growth("a snapshot after undoing the second picture", left_before, picture_bytes)
+  limit = picture_bytes + slack_bytes
+  check_growth(snapshot, "a snapshot after undoing the second picture", left_before, limit)
 
   _ = drawing.redo()
   check_items(drawing.list, [(a, 1), (b, 2)])
@@ -98,8 +85,7 @@ fn check_undo_time() {
 }
 
 fn main() {
-  // A task's memory is only counted if it has a limit. This one is far above what's checked.
-  tasks.isolated(limits: tasks.Limits { memory: 4 << 30 }, () => {
+  with_memory_counted(() => {
     check_removed()
     check_undone()
     check_whole_copy()

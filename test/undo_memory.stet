@@ -1,10 +1,6 @@
 // Holds a history's memory to the edits that it keeps.
 import orderlist { Handle, UndoList }
-import runtime
-import tasks
-
-// The allocator's own overhead, which doesn't grow with the list or its history.
-const slack_bytes = 64 << 10
+import ./metering { check_growth, memory_left, slack_bytes, with_memory_counted }
 
 // These allow for room that has just doubled. README.md has the usual amounts.
 const bytes_per_step = 600
@@ -15,19 +11,7 @@ const picture_bytes = 4 << 20
 // The ways in which an item that's out of the list loses the last step that could bring it back.
 type Loss = same_step | oldest_forgotten | redo_forgotten | undo_cleared | redo_cleared
 
-data TooMuchMemory { after: Text, bytes: Int, allowed: Int }
 data WrongItems {}
-
-fn memory_left() -> Int {
-  runtime.read(:memory_left) else panic("the task has a memory limit")
-}
-
-// The list is used after the reading, since it would otherwise have been freed by then.
-fn check_growth<T: Copy>(list: UndoList<T>, after: Str, left_before: Int, allowed: Int) {
-  bytes = left_before - memory_left()
-  Console.print("{after}: {bytes} bytes more, with {list.size} items")
-  if bytes > allowed + slack_bytes { fail TooMuchMemory { after, bytes, allowed } }
-}
 
 fn first<T: Copy>(list: UndoList<T>) -> Handle<T> {
   list.first() else panic("the list has an item")
@@ -51,7 +35,7 @@ fn check_turnover() {
   for n in 1000..11_000 { replace_first_with(edit list, n) }
   left_before = memory_left()
   for n in 11_000..5_000_000 { replace_first_with(edit list, n) }
-  check_growth(list, "five million steps", left_before, 0)
+  check_growth(list, "five million steps", left_before, slack_bytes)
 
   var undone = 0
   while list.undo() { undone += 1 }
@@ -77,8 +61,9 @@ fn check_kept_steps(size: Int, step_count: Int, edits_per_step: Int) {
     if n % edits_per_step == 0 { list.end_step() }
   }
 
-  allowed = step_count * (bytes_per_step + edits_per_step * bytes_per_edit)
-  check_growth(list, "{step_count} steps of {edits_per_step} edits", left_before, allowed)
+  limit = step_count * (bytes_per_step + edits_per_step * bytes_per_edit) + slack_bytes
+  title = "{step_count} steps of {edits_per_step} edits among {size} items"
+  check_growth(list, title, left_before, limit)
 }
 
 fn check_forgotten_steps(should_clear: Bool) {
@@ -91,7 +76,7 @@ fn check_forgotten_steps(should_clear: Bool) {
 
   while list.undo_count() > 10 { _ = list.undo() }
   if should_clear { list.clear_history() } else { list.move(first(list), :back) }
-  check_growth(list, "forgetting 200,000 steps", left_before, 0)
+  check_growth(list, "forgetting 200,000 steps", left_before, slack_bytes)
 }
 
 fn fill_and_empty(edit list: UndoList<Int>, round_count: Int) {
@@ -111,7 +96,7 @@ fn check_reused_room() {
   fill_and_empty(edit list, 60)
   left_before = memory_left()
   fill_and_empty(edit list, 600)
-  check_growth(list, "600 more rounds of filling and emptying", left_before, 0)
+  check_growth(list, "600 more rounds of filling and emptying", left_before, slack_bytes)
 }
 
 fn check_released_value(loss: Loss) {
@@ -127,13 +112,12 @@ fn check_released_value(loss: Loss) {
     :undo_cleared | :redo_cleared => list.clear_history()
   }
 
-  check_growth(list, "a picture that's gone ({loss})", left_before, 0)
+  check_growth(list, "a picture that's gone ({loss})", left_before, slack_bytes)
   if list.has(picture) { fail WrongItems {} }
 }
 
 fn main() {
-  // A task's memory is only counted if it has a limit. This one is far above what's checked.
-  tasks.isolated(limits: tasks.Limits { memory: 4 << 30 }, () => {
+  with_memory_counted(() => {
     check_turnover()
     for size in [1000, 700_000] { check_kept_steps(size, 100, 3) }
     check_kept_steps(700_000, 70_000, 1)
