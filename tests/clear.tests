@@ -1,7 +1,6 @@
 // Starting a list afresh. These tests see only what the package's users do.
-import orderlist { Handle, OrderList, StaleHandle, UndoList }
-
-fn walk(list: OrderList<Text>) -> Text { list.values().map(name => copy name).join(" ") }
+import orderlist { OrderList, UndoList }
+import ./helpers { expect_refused, walk }
 
 fn expect_empty(list: OrderList<Text>) {
   expect list.is_empty() and list.size == 0 and list.first() is none and list.last() is none
@@ -46,21 +45,11 @@ test "a handle from before a clearing is refused, though another item has its ro
   if each(false, true) { _ = list.remove(sky) }
   sun = list.insert("sun", :back)
   list.clear()
-  moon = list.insert("moon", :back)
+  _ = list.insert("moon", :back)
   _ = list.insert("star", :back)
   if each(false, true) { _ = list.remove(list.insert("comet", :back)) }
 
-  gone: Handle<Text> = each(sky, sun)
-  expect not list.has(gone) and not list.handles().has(gone)
-  expect list.get(gone) fails StaleHandle {}
-  expect list.next(gone) fails StaleHandle {}
-  expect list.previous(gone) fails StaleHandle {}
-  expect list.is_before(gone, moon) fails StaleHandle {}
-  expect list.compare(moon, gone) fails StaleHandle {}
-  expect list.insert("cloud", :before(gone)) fails StaleHandle {}
-  expect list.move(gone, :front) fails StaleHandle {}
-  expect list.move(moon, :after(gone)) fails StaleHandle {}
-  expect list.remove(gone) fails StaleHandle {}
+  expect_refused(edit list, each(sky, sun))
   expect walk(list) == "moon star"
 }
 

@@ -1,4 +1,4 @@
-// Runs the same steps on an OrderList and on a plain List that's searched from the front.
+// Runs the same calls on an OrderList and on a plain List that's searched from the front.
 import orderlist { Handle, Order, OrderList, Place, StaleHandle }
 import random
 
@@ -9,10 +9,10 @@ type Trial {
   model: List<Int> = [],            // The numbers of the items that remain, from the front.
 }
 
-// A step picks an item by how many have been inserted since, so small picks crowd one spot.
+// A call picks an item by how many have been inserted since, so small picks crowd one spot.
 type Pick = u8
 type Target = front | back | before(Pick) | after(Pick)
-type Step = insert(Target) | move(Pick, Target) | remove(Pick)
+type Call = insert(Target) | move(Pick, Target) | remove(Pick)
 
 fn Trial.number(self, pick: Pick) -> Int { @handles.size - 1 - Int(pick) % @handles.size }
 
@@ -74,8 +74,8 @@ fn Trial.clear(edit self) {
   @expect_same_walk()
 }
 
-fn Trial.run(edit self, step: Step) {
-  match step {
+fn Trial.run(edit self, call: Call) {
+  match call {
     :insert(target) => @insert(target)
     :move(pick, target) => @move(@number(pick), target)
     :remove(pick) => @remove(@number(pick))
@@ -122,27 +122,27 @@ fn trial_of_one() -> Trial {
   trial
 }
 
-// A gap can be halved some 30 times, so the steps may begin where the labels have run out.
+// A gap can be halved some 30 times, so the calls may begin where the labels have run out.
 type Crowding = Int where 0 <= it <= 40
 
-test "any steps agree with a plain list" (crowding: Crowding, steps: List<Step>) {
+test "any calls agree with a plain list" (crowding: Crowding, calls: List<Call>) {
   var trial = trial_of_one()
   for n in 0..crowding {
     trial.insert(if n % 2 == 0 { :after(0) } else { :before(0) })
   }
 
-  for step in steps { trial.run(step) }
+  for call in calls { trial.run(call) }
   trial.expect_same_comparisons()
 }
 
-// Clearing isn't a Step, since the lists above would then seldom grow or stay crowded.
-test "any steps agree with a plain list, if it's cleared between rounds of them" (
-  rounds: [List<Step>; 4],
+// Clearing isn't a Call, since the lists above would then seldom grow or stay crowded.
+test "any calls agree with a plain list, if it's cleared between rounds of them" (
+  rounds: [List<Call>; 4],
 ) {
   var trial = trial_of_one()
-  for steps in rounds {
+  for calls in rounds {
     trial.clear()
-    for step in steps { trial.run(step) }
+    for call in calls { trial.run(call) }
     trial.expect_same_comparisons()
   }
 }

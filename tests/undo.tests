@@ -1,27 +1,8 @@
 // These tests see only what the package's users do.
-import orderlist { Handle, StaleHandle, StepLimit, UndoList }
+import orderlist { StaleHandle, StepLimit, UndoList }
+import ./helpers { counts, expect_refused, expect_refused_undoable, walk }
 
 fn new_list() -> UndoList<Text> { UndoList.new(100) }
-
-fn walk(list: UndoList<Text>) -> Text { list.values().map(name => copy name).join(" ") }
-
-// How many steps can be undone, and how many redone.
-fn counts(list: UndoList<Text>) -> (Int, Int) { (list.undo_count(), list.redo_count()) }
-
-fn expect_refused(edit list: UndoList<Text>, gone: Handle<Text>) {
-  before = (walk(list), counts(list))
-  expect not list.has(gone) and not list.handles().has(gone)
-  expect list.get(gone) fails StaleHandle {}
-  expect list.next(gone) fails StaleHandle {}
-  expect list.previous(gone) fails StaleHandle {}
-  expect list.is_before(gone, gone) fails StaleHandle {}
-  expect list.compare(gone, gone) fails StaleHandle {}
-  expect list.insert("cloud", :before(gone)) fails StaleHandle {}
-  expect list.move(gone, :front) fails StaleHandle {}
-  if list.first() is some(first) { expect list.move(first, :after(gone)) fails StaleHandle {} }
-  expect list.remove(gone) fails StaleHandle {}
-  expect (walk(list), counts(list)) == before
-}
 
 test "a step is undone and redone whole, under the same handles" {
   var list = new_list()
@@ -33,14 +14,14 @@ test "a step is undone and redone whole, under the same handles" {
   _ = list.remove(cloud)
   bird = list.insert("bird", :after(sky))
   list.end_step()
-  expect walk(list) == "sun sky bird"
+  expect walk(list.list) == "sun sky bird"
 
-  expect list.undo() and walk(list) == "sky sun cloud"
+  expect list.undo() and walk(list.list) == "sky sun cloud"
   expect list.get(cloud) == "cloud" and list.compare(cloud, sun) == :later
-  expect_refused(edit list, bird)
+  expect_refused_undoable(edit list, bird)
 
-  expect list.redo() and walk(list) == "sun sky bird" and list.get(bird) == "bird"
-  expect_refused(edit list, cloud)
+  expect list.redo() and walk(list.list) == "sun sky bird" and list.get(bird) == "bird"
+  expect_refused_undoable(edit list, cloud)
 
   expect list.undo() and list.undo() and list.is_empty() and list.size == 0
   expect not list.undo() and counts(list) == (0, 2)
@@ -53,11 +34,14 @@ test "an edit forgets what could be redone, and its item gets a handle of its ow
   sun = list.insert("sun", :back)
   expect list.undo_count() == 2 and list.undo()
   moon = list.insert("moon", :back)
-  expect walk(list) == "sky moon" and list.redo_count() == 0 and not list.redo() and sun != moon
-  expect_refused(edit list, sun)
+  expect walk(list.list) == "sky moon"
+    and list.redo_count() == 0
+    and not list.redo()
+    and sun != moon
+  expect_refused_undoable(edit list, sun)
 
-  expect list.undo() and list.redo() and walk(list) == "sky moon"
-  expect_refused(edit list, sun)
+  expect list.undo() and list.redo() and walk(list.list) == "sky moon"
+  expect_refused_undoable(edit list, sun)
 }
 
 test "a move to where an item is, a refused call and a change in place aren't edits" {
@@ -68,7 +52,7 @@ test "a move to where an item is, a refused call and a change in place aren't ed
   list.end_step()
   list.move(a, :back)
   d = list.insert("d", :front)
-  expect list.undo() and walk(list) == "a b c"
+  expect list.undo() and walk(list.list) == "a b c"
 
   list.move(a, :front)
   list.move(b, :after(a))
@@ -77,7 +61,7 @@ test "a move to where an item is, a refused call and a change in place aren't ed
   list.get(b) = "B"
   list.end_step()
   expect counts(list) == (1, 1)
-  expect list.redo() and walk(list) == "d B c a"
+  expect list.redo() and walk(list.list) == "d B c a"
 }
 
 test "an item comes back with the value that it had when it last left" {
@@ -113,13 +97,13 @@ test "a step beyond the limit forgets the oldest, and clearing forgets them all"
   })
 
   list.end_step()
-  expect list.undo() and list.undo() and not list.undo() and walk(list) == "a"
-  expect list.redo() and list.redo() and walk(list) == "a b c"
+  expect list.undo() and list.undo() and not list.undo() and walk(list.list) == "a"
+  expect list.redo() and list.redo() and walk(list.list) == "a b c"
 
   _ = list.remove(handles[1])
   list.clear_history()
-  expect counts(list) == (0, 0) and not list.undo() and not list.redo() and walk(list) == "a c"
-  expect_refused(edit list, handles[1])
+  expect counts(list) == (0, 0) and not list.undo() and not list.redo() and walk(list.list) == "a c"
+  expect_refused_undoable(edit list, handles[1])
 }
 
 test "a step that could be redone makes way for a new one before the oldest does" {
@@ -129,10 +113,10 @@ test "a step that could be redone makes way for a new one before the oldest does
   b = list.insert("b", :back)
   expect list.undo()
   _ = list.insert("c", :back)
-  expect walk(list) == "a c" and counts(list) == (2, 0)
+  expect walk(list.list) == "a c" and counts(list) == (2, 0)
   expect list.undo() and list.undo() and list.is_empty()
-  expect list.redo() and list.redo() and walk(list) == "a c"
-  expect_refused(edit list, b)
+  expect list.redo() and list.redo() and walk(list.list) == "a c"
+  expect_refused_undoable(edit list, b)
 }
 
 test "clearing the history forgets the step that has begun" {
@@ -141,7 +125,7 @@ test "clearing the history forgets the step that has begun" {
   list.clear_history()
   _ = list.insert("b", :back)
   expect list.undo_count() == 1
-  expect list.undo() and walk(list) == "a" and not list.undo()
+  expect list.undo() and walk(list.list) == "a" and not list.undo()
 }
 
 test "a move there and back is a step, and forgets what could be redone" {
@@ -154,9 +138,9 @@ test "a move there and back is a step, and forgets what could be redone" {
   list.move(a, :back)
   list.move(a, :front)
   expect counts(list) == (1, 0)
-  expect list.undo() and walk(list) == "a b" and counts(list) == (0, 1)
-  expect list.redo() and walk(list) == "a b"
-  expect_refused(edit list, c)
+  expect list.undo() and walk(list.list) == "a b" and counts(list) == (0, 1)
+  expect list.redo() and walk(list.list) == "a b"
+  expect_refused_undoable(edit list, c)
 }
 
 test "changing the value that a removal returned doesn't change the one that comes back" {
@@ -180,9 +164,9 @@ test "items that leave in another order than they came each get their own value 
   _ = list.remove(b)
   list.get(c) = "C"
   expect list.undo() and list.undo() and list.is_empty()
-  expect list.redo() and walk(list) == "b C d" and list.handles().list() == [b, c, d]
-  expect_refused(edit list, a)
-  expect list.redo() and walk(list) == "C"
+  expect list.redo() and walk(list.list) == "b C d" and list.handles().list() == [b, c, d]
+  expect_refused_undoable(edit list, a)
+  expect list.redo() and walk(list.list) == "C"
 }
 
 test "a copy that's taken during a step carries on with that step" {
@@ -191,7 +175,7 @@ test "a copy that's taken during a step carries on with that step" {
   var duplicate = copy list
   _ = duplicate.insert("b", :back)
   expect duplicate.undo_count() == 1 and duplicate.undo() and duplicate.is_empty()
-  expect walk(list) == "a" and list.undo_count() == 1
+  expect walk(list.list) == "a" and list.undo_count() == 1
 }
 
 test "a copy has its own history" {
@@ -201,17 +185,17 @@ test "a copy has its own history" {
   list.clear_history()
   x = list.insert("x", :after(a))
   list.move(x, :front)
-  expect list.remove(x) == "x" and list.remove(a) == "a" and walk(list) == "b"
+  expect list.remove(x) == "x" and list.remove(a) == "a" and walk(list.list) == "b"
   if each(false, true) { list.end_step() }
 
   var duplicate = copy list
-  expect duplicate.undo() and walk(duplicate) == "a b"
-  expect_refused(edit duplicate, x)
-  expect walk(list) == "b" and counts(list) == (1, 0)
+  expect duplicate.undo() and walk(duplicate.list) == "a b"
+  expect_refused_undoable(edit duplicate, x)
+  expect walk(list.list) == "b" and counts(list) == (1, 0)
 
-  expect duplicate.redo() and walk(duplicate) == "b"
-  expect_refused(edit duplicate, a)
-  expect_refused(edit duplicate, x)
+  expect duplicate.redo() and walk(duplicate.list) == "b"
+  expect_refused_undoable(edit duplicate, a)
+  expect_refused_undoable(edit duplicate, x)
 }
 
 test "a copy of the items is an ordinary list, where one that was out is refused for good" {
@@ -225,12 +209,12 @@ test "a copy of the items is an ordinary list, where one that was out is refused
   var snapshot = copy list.list
   moon = snapshot.insert("moon", :back)
   star = snapshot.insert("star", :after(sky))
-  expect snapshot.values().map(name => copy name) == ["sky", "star", "cloud", "moon"]
-  expect not snapshot.has(sun) and sun != moon and sun != star
-  expect snapshot.get(sun) fails StaleHandle {}
+  expect walk(snapshot) == "sky star cloud moon"
+  expect sun != moon and sun != star
+  expect_refused(edit snapshot, sun)
 
-  expect list.undo() and walk(list) == "sky sun cloud"
-  expect snapshot.values().map(name => copy name) == ["sky", "star", "cloud", "moon"]
+  expect list.undo() and walk(list.list) == "sky sun cloud"
+  expect walk(snapshot) == "sky star cloud moon"
   expect not snapshot.has(sun)
 
   snapshot.clear()
@@ -249,15 +233,14 @@ test "a snapshot and its original are changed and cleared apart" {
   expect list.values().map(name => copy name) == ["sky", "red sun"] and list.is_before(sky, sun)
 
   list.clear()
-  expect snapshot.values().map(name => copy name) == ["sun", "night"]
-  expect snapshot.is_before(sun, sky)
+  expect walk(snapshot) == "sun night" and snapshot.is_before(sun, sky)
 }
 
 test "a history keeps at least one step, and may have no real limit" {
   expect StepLimit.of(0) is none
   var list = UndoList<Text>.new(each(1, Int.max_value()))
   _ = list.insert("sky", :back)
-  expect list.undo() and list.redo() and walk(list) == "sky"
+  expect list.undo() and list.redo() and walk(list.list) == "sky"
 }
 
 test "a redo that finds no step doesn't end the one that has begun" {

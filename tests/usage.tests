@@ -1,7 +1,6 @@
 // These tests see only what the package's users do.
 import orderlist { Handle, OrderList, StaleHandle }
-
-fn walk(list: OrderList<Text>) -> Text { list.values().map(name => copy name).join(" ") }
+import ./helpers { expect_refused, walk }
 
 test "a new list is empty" {
   list = OrderList<Text>.new()
@@ -56,27 +55,11 @@ test "an item isn't before itself" {
 
 test "every call with a removed item's handle is refused, even once its slot is reused" {
   var list = OrderList<Text>.new()
-  sky = list.insert("sky", :back)
+  _ = list.insert("sky", :back)
   sun = list.insert("sun", :back)
   expect list.remove(sun) == "sun"
   if each(false, true) { _ = list.insert("moon", :back) }
-  before = walk(list)
-
-  expect not list.has(sun)
-  expect list.get(sun) fails StaleHandle {}
-  expect list.next(sun) fails StaleHandle {}
-  expect list.previous(sun) fails StaleHandle {}
-  expect list.is_before(sun, sky) fails StaleHandle {}
-  expect list.is_before(sky, sun) fails StaleHandle {}
-  expect list.compare(sun, sun) fails StaleHandle {}
-  expect list.insert("cloud", :before(sun)) fails StaleHandle {}
-  expect list.insert("cloud", :after(sun)) fails StaleHandle {}
-  expect list.move(sun, :front) fails StaleHandle {}
-  expect list.move(sun, :after(sun)) fails StaleHandle {}
-  expect list.move(sky, :before(sun)) fails StaleHandle {}
-  expect list.move(sky, :after(sun)) fails StaleHandle {}
-  expect list.remove(sun) fails StaleHandle {}
-  expect walk(list) == before
+  expect_refused(edit list, sun)
 }
 
 test "a copy answers to earlier handles, and refuses later ones that name none of its items" {
