@@ -7,12 +7,15 @@
 
 pub module
 
-import ./arena { Address, Arena }
+// This file has the plain list's calls. Its parts have the iterators, the private helpers, and what
+// only a history needs.
+part iterators, slots, replay
+
+import ./arena { Arena }
 import ./chain { Chain }
-import ./contents { Contents, are_contents_of, value_among, value_in }
+import ./contents { Contents, are_contents_of, value_in }
 import ./history
-import ./ring { Cursor, Slot, head, max_slots }
-import ./step { Direction, Step, front_anchor, is_anchored }
+import ./ring { head, max_slots }
 import ./undolist
 
 pub type Handle<T> = arena.Handle<T>
@@ -270,172 +273,6 @@ pub fn OrderList.values(self) -> Values<T> {
   Values { handles: @handles() }
 }
 
-// The cursor is at the item that comes next, or at the head once there are no more.
-pub type Handles<T> { list: read OrderList<T>, cursor: Cursor }
-  claim @list.chain.ring.is_on(@cursor)
-
-pub spec fn Handles.remaining(self) -> [Handle<T>] {
-  if @cursor.slot == head { [] } else { @list.items[@list.chain.ring.position(@cursor.slot) - 1..] }
-}
-
-pub Handles<T> is Iterator {
-  fn next(edit self) -> Handle<T>? {
-    claim result == (old self).remaining().first()
-    claim if result is some(handle) { (old self).remaining() == [handle] + @remaining() }
-    claim if result is none { @remaining().is_empty() }
-    claim never panics
-
-    slot = try @next_slot()
-    @list.arena.handle_at(slot)
-  }
-}
-
-fn Handles.next_slot(edit self) -> Slot? {
-  slot = @cursor.slot
-  if slot == head { return none }
-  @cursor = @list.chain.ring.advance(@cursor)
-  slot
-}
-
-pub type Values<T> { handles: Handles<T> }
-
-pub spec fn Values.walks(self, list: OrderList<T>) -> Bool { identical(@handles.list, list) }
-
-// The handles of the values that are still to come.
-pub spec fn Values.handles_left(self) -> [Handle<T>] { @handles.remaining() }
-
-pub Values<T> is Iterator {
-  fn next(edit self) -> read T? {
-    spec list = old @handles.list
-    spec left = (old self).handles_left()
-
-    claim (result is none) == left.is_empty()
-    claim if result is some(value) { identical(some(value), list.value_of(left[0])) }
-    claim @walks(list) and @handles_left() == left[min(1, left.size)..]
-    claim never panics
-
-    slot = try @handles.next_slot()
-    prove list.arena.has(left[0]) and list.arena.slot(left[0]) == slot
-    contents.value_at(@handles.list.contents, slot)
-  }
-}
-
-// The address of the item just before this one, or `front_anchor` if there's none.
-internal fn OrderList.anchor_of(self, handle: Handle<T>) -> Address fails StaleHandle {
-  claim succeeds == @has(handle)
-  claim if succeeds { is_anchored(@items, handle, result) }
-
-  slot = @chain.ring.previous(@slot_of(handle))
-  if slot == head { front_anchor } else { @arena.origin() + slot }
-}
-
-// Takes an item out of the list and returns its value. The item is then hidden, which means that it
-// keeps its room until it's released or a step brings it back.
-internal inline fn OrderList.detach(edit self, handle: Handle<T>) -> T {
-  spec at = (old self).position(handle)
-
-  proved require @has(handle)
-  claim @items == (old @items).without(at) and identical(some(result), (old self).value_of(handle))
-  claim @is_hidden(handle)
-    and @keeps_all_but(handle, old self)
-    and @adds_and_releases_none(old self)
-
-  @chain.unlink(@arena.slot(handle))
-  spec others = @items.without(at)
-  prove every i, item in others {
-    @arena.has(item) and @arena.slot(item) == @chain.ring.order[i + 1]
-  }
-
-  prove every item in others { item != handle }
-  value = contents.take_out(edit @arena, edit @contents, handle)
-  prove every item in others { @arena.has(item) }
-  @size -= 1
-  @items = proof_only(others)
-  value
-}
-
-// Gives up a hidden item for good, and frees its room.
-internal inline fn OrderList.release(edit self, handle: Handle<T>) {
-  proved require @is_hidden(handle)
-  claim @items == old @items and @has_expired(handle) and @keeps_all_but(handle, old self)
-  claim @room() == (old self).room() + Int(not handle.is_last_in_slot())
-
-  @arena.release(handle)
-}
-
-// Undoes a step that led to the list's present order, or redoes one that began with it. The
-// step gives up the values of the items that come back, and gets those of the ones that leave.
-internal fn OrderList.replay(edit self, edit step: Step<T>, direction: Direction) {
-  proved require @items == step.outcome(direction.opposite())
-  proved require every handle in step.returning(direction) { @is_hidden(handle) }
-  proved require step.values.size == step.returning(direction).size
-  proved require every handle: Handle<T> {
-    if step.edited.has(handle) { @has_slot_for(handle) }
-  }
-
-  claim @items == step.outcome(direction) and @adds_and_releases_none(old self)
-  claim step.values.size == step.leaving(direction).size
-  claim every handle: Handle<T> {
-    if step.leaving(direction).has(handle) {
-      identical(
-        value_among(step.values, step.leaving(direction), handle),
-        (old self).value_of(handle),
-      )
-    } else if step.returning(direction).has(handle) {
-      identical(@value_of(handle), value_among(old step.values, step.returning(direction), handle))
-    } else {
-      identical(@value_of(handle), (old self).value_of(handle))
-    }
-  }
-
-  claim terminates
-  claim never panics
-
-  prove every handle: Handle<T> { @arena.has(handle) == @items.has(handle) }
-  prove every handle: Handle<T> {
-    step.leaving(direction).has(handle)
-      == (@items.has(handle) and not step.outcome(direction).has(handle))
-  }
-
-  prove every handle: Handle<T> {
-    step.returning(direction).has(handle)
-      == (step.outcome(direction).has(handle) and not @items.has(handle))
-  }
-
-  step.reorder(edit @chain, @arena.origin(), direction)
-  leaving_values = contents.take_out_all(edit @arena, edit @contents, step.leaving(direction))
-  returning_values = step.exchange_values(leaving_values)
-  contents.put_back_all(edit @arena, edit @contents, step.returning(direction), returning_values)
-  @items = proof_only(step.outcome(direction))
-  prove every handle: Handle<T> { @arena.has(handle) == @items.has(handle) }
-  proof pigeonhole_in_range(@chain.ring.order, slot => Int(slot), 0, max_slots)
-  @size += step.returning(direction).size - step.leaving(direction).size
-}
-
-internal fn OrderList.slot_of(self, handle: Handle<T>) -> Slot fails StaleHandle {
-  claim succeeds == @has(handle)
-  claim if succeeds {
-    result == @arena.slot(handle) and @chain.ring.position(result) == @position(handle) + 1
-  }
-
-  @arena.slot_of(handle)
-}
-
-// The slot that an item follows once it's put in this place.
-fn OrderList.slot_before(self, place: Place<T>) -> Slot fails StaleHandle {
-  claim succeeds == @has_place(place)
-  claim if succeeds {
-    0 <= @index_of(place) <= @size and @chain.ring.position(result) == @index_of(place)
-  }
-
-  match place {
-    :front => head
-    :back => @chain.ring.previous(head)
-    :before(other) => @chain.ring.previous(@slot_of(other))
-    :after(other) => @slot_of(other)
-  }
-}
-
 // The claims above are written in terms of these definitions, which are never compiled.
 
 // How many items come before this one, or -1 if it isn't in the list.
@@ -470,15 +307,10 @@ pub spec fn OrderList.is_full(self) -> Bool { @room() == 0 }
 // Whether a handle is too old to name an item.
 pub spec fn OrderList.has_expired(self, handle: Handle<T>) -> Bool { @arena.has_expired(handle) }
 
-// Whether an item is out of the list but has kept its room. Only an UndoList can bring it back.
-pub spec fn OrderList.is_hidden(self, handle: Handle<T>) -> Bool { @arena.is_hidden(handle) }
-
 // Whether a handle has been used, so that no insert will return it again.
 pub spec fn OrderList.has_issued(self, handle: Handle<T>) -> Bool {
   @arena.has_or_hides(handle) or @has_expired(handle)
 }
-
-pub spec fn OrderList.has_slot_for(self, handle: Handle<T>) -> Bool { @arena.has_slot_for(handle) }
 
 // No value is kept, and every handle that had been used before has expired.
 pub spec fn OrderList.has_left_behind(self, before: OrderList<T>) -> Bool {
@@ -487,36 +319,10 @@ pub spec fn OrderList.has_left_behind(self, before: OrderList<T>) -> Bool {
   }
 }
 
-// No item has been added or released, though some may have left or come back.
-pub spec fn OrderList.adds_and_releases_none(self, before: OrderList<T>) -> Bool {
-  @arena.adds_and_releases_none(before.arena)
-}
-
-// Every other item is in the list or hidden just as it was before, with the same value, and no
-// expired handle has come back.
+// Every other handle is in the same state as before and finds the same value, and no expired one
+// has come back.
 pub spec fn OrderList.keeps_all_but(self, changed: Handle<T>, before: OrderList<T>) -> Bool {
   @arena.keeps_state_of_all_but(changed, before.arena) and every other: Handle<T> {
     other == changed or identical(@value_of(other), before.value_of(other))
   }
-}
-
-// An item is just as it was before, unless it was hidden and its handle has now expired.
-pub spec fn OrderList.keeps_or_releases(self, handle: Handle<T>, before: OrderList<T>) -> Bool {
-  if @has_expired(handle) {
-    before.has_expired(handle) or before.is_hidden(handle)
-  } else {
-    not before.has_expired(handle)
-      and @arena.has(handle) == before.arena.has(handle)
-      and @is_hidden(handle) == before.is_hidden(handle)
-      and identical(@value_of(handle), before.value_of(handle))
-  }
-}
-
-// Nothing has changed, except that hidden items may have been released.
-pub spec fn OrderList.has_only_released(self, before: OrderList<T>) -> Bool {
-  @items == before.items
-    and @room() >= before.room()
-    and @arena.origin() == before.arena.origin()
-    and @arena.slot_count == before.arena.slot_count
-    and every handle: Handle<T> { @keeps_or_releases(handle, before) }
 }
