@@ -3,7 +3,7 @@
 import ./arena { Address, Handle }
 import ./contents { value_among }
 import ./orderlist { OrderList }
-import ./step { Step, is_anchored, lacking }
+import ./step { Direction, Step, is_anchored, lacking }
 
 // The most steps that a history keeps.
 pub type StepLimit = Int where it >= 1
@@ -36,28 +36,25 @@ pub type History<T> {
   // The hidden items are just those that some step would bring back.
   claim every i, step in @steps.items() {
     every handle: Handle<T> {
-      if brings_back(step, i < @undo_count, handle) { @hidden_values.has(handle) }
+      if step.returning(next_direction(i, @undo_count)).has(handle) { @hidden_values.has(handle) }
     }
   }
   claim every handle: Handle<T> {
     if @hidden_values.has(handle) {
-      any i, step in @steps.items() { brings_back(step, i < @undo_count, handle) }
+      any i, step in @steps.items() { step.returning(next_direction(i, @undo_count)).has(handle) }
     }
   }
   // A step has the values of just the items that it would bring back.
   claim every i, step in @steps.items() {
-    if i < @undo_count {
-      are_values_of(step.values, step.removed, @hidden_values)
-    } else {
-      are_values_of(step.values, step.inserted, @hidden_values)
-    }
+    are_values_of(step.values, step.returning(next_direction(i, @undo_count)), @hidden_values)
   }
   claim every j in 0..@steps.size {
     every i in 0..j { can_precede(@steps.items()[i], @steps.items()[j]) }
   }
 
-spec fn brings_back<T>(step: Step<T>, is_done: Bool, handle: Handle<T>) -> Bool {
-  if is_done { step.removed.has(handle) } else { step.inserted.has(handle) }
+// Which way the step at an index would be replayed next.
+spec fn next_direction(index: Int, undo_count: Int) -> Direction {
+  if index < undo_count { :undo } else { :redo }
 }
 
 spec fn are_values_of<T>(
@@ -85,6 +82,14 @@ pub fn History.new(step_limit: StepLimit) -> History<T> { History { step_limit, 
 
 pub fn History.redo_count(self) -> Size { @steps.size - @undo_count }
 
+// How many steps can be replayed in a direction.
+fn History.count(self, direction: Direction) -> Size {
+  match direction {
+    :undo => @undo_count
+    :redo => @redo_count()
+  }
+}
+
 pub fn History.end_step(edit self) { @is_step_open = false }
 
 // Begins a step for an edit to join, unless one has begun.
@@ -97,7 +102,7 @@ pub fn History.open_step(edit self, edit list: OrderList<T>) {
 
   if @is_step_open { return }
   @forget_undone(edit list)
-  if @undo_count == @step_limit { @forget_oldest(edit list) }
+  if @undo_count == @step_limit { @forget_farthest(edit list, :undo) }
   @free_spare_room()
   @push_step()
 }
@@ -163,7 +168,12 @@ pub fn History.record_removal<T: Copy>(
   can_return
 }
 
-pub fn History.undo(edit self, edit list: OrderList<T>) -> Bool {
+// Undoes or redoes the nearest step, and returns whether there was one.
+pub inline fn History.replay_nearest(
+  edit self,
+  edit list: OrderList<T>,
+  direction: Direction,
+) -> Bool {
   proved require @is_of(list)
   claim @is_of(list) and list.adds_and_releases_none(old list)
   claim every handle: Handle<T> {
@@ -173,48 +183,25 @@ pub fn History.undo(edit self, edit list: OrderList<T>) -> Bool {
     )
   }
 
-  claim result == (old @undo_count > 0)
+  claim result == ((old self).count(direction) > 0)
   claim if result {
-    @undo_count == old @undo_count - 1 and not @is_step_open
+    @count(direction) == (old self).count(direction) - 1 and not @is_step_open
   } else {
     identical(self, old self) and identical(list, old list)
   }
 
-  if @undo_count == 0 { return false }
-  edit step = @steps[@undo_count - 1]
-  @hidden_values = proof_only(exchanged(@hidden_values, step.removed, step.inserted, list))
-  list.replay(edit step, :undo)
-  @undo_count -= 1
+  if @count(direction) == 0 { return false }
+  edit step = @steps[if direction == :undo { @undo_count - 1 } else { @undo_count }]
+  @hidden_values =
+    proof_only(exchanged(@hidden_values, step.returning(direction), step.leaving(direction), list))
+  list.replay(edit step, direction)
+  @undo_count += if direction == :undo { -1 } else { 1 }
   @is_step_open = false
   true
 }
 
-pub fn History.redo(edit self, edit list: OrderList<T>) -> Bool {
-  proved require @is_of(list)
-  claim @is_of(list) and list.adds_and_releases_none(old list)
-  claim every handle: Handle<T> {
-    identical(
-      @value_even_if_hidden(handle, list),
-      (old self).value_even_if_hidden(handle, old list),
-    )
-  }
-
-  claim result == ((old self).redo_count() > 0)
-  claim if result {
-    @undo_count == old @undo_count + 1 and not @is_step_open
-  } else {
-    identical(self, old self) and identical(list, old list)
-  }
-
-  if @redo_count() == 0 { return false }
-  edit step = @steps[@undo_count]
-  @hidden_values = proof_only(exchanged(@hidden_values, step.inserted, step.removed, list))
-  list.replay(edit step, :redo)
-  @undo_count += 1
-  true
-}
-
-pub fn History.clear(edit self, edit list: OrderList<T>) {
+// Forgets every step, and leaves the list's items as they are.
+pub fn History.forget_all(edit self, edit list: OrderList<T>) {
   proved require @is_of(list)
   claim @is_of(list) and list.has_only_released(old list)
   claim @versions == [(old self).present()] and @step_limit == old @step_limit
@@ -226,7 +213,7 @@ pub fn History.clear(edit self, edit list: OrderList<T>) {
     invariant not @is_step_open and @redo_count() == 0 and @step_limit == old @step_limit
     decreases @undo_count
 
-    @forget_oldest(edit list)
+    @forget_farthest(edit list, :undo)
   }
 
   @free_spare_room()
@@ -264,34 +251,27 @@ fn History.forget_undone(edit self, edit list: OrderList<T>) {
     invariant @versions.is_prefix_of(old @versions) and @keeps_hidden_values(old self)
     decreases @steps.size
 
-    @forget_newest(edit list)
+    @forget_farthest(edit list, :redo)
   }
 }
 
-// Forgets the step that would be redone last.
-fn History.forget_newest(edit self, edit list: OrderList<T>) {
-  proved require @hides_same_items_as(list) and @redo_count() > 0
+// Forgets the step that would be undone last, which is the oldest, or the one that would be redone
+// last, which is the newest.
+fn History.forget_farthest(edit self, edit list: OrderList<T>, direction: Direction) {
+  spec first_kept = Int(direction == :undo)
+
+  proved require @hides_same_items_as(list) and @count(direction) > 0 and not @is_step_open
   claim @hides_same_items_as(list) and list.has_only_released(old list)
-  claim @versions == (old @versions)[..old @steps.size] and @keeps_hidden_values(old self)
+  claim @versions == (old @versions)[first_kept..first_kept + old @steps.size]
+  claim @undo_count == old @undo_count - first_kept and @keeps_hidden_values(old self)
 
-  step = @steps.pop_back() else panic("there's a step to redo")
-  release_all(edit list, step.inserted)
-  @versions = proof_only(@versions[..@steps.size + 1])
-  @hidden_values = proof_only(@hidden_values.filter((handle, _) => not step.inserted.has(handle)))
-}
-
-// Forgets the step that would be undone last.
-fn History.forget_oldest(edit self, edit list: OrderList<T>) {
-  proved require @hides_same_items_as(list) and @undo_count > 0 and not @is_step_open
-  claim @hides_same_items_as(list) and list.has_only_released(old list)
-  claim @versions == (old @versions)[1..] and @undo_count == old @undo_count - 1
-  claim @keeps_hidden_values(old self)
-
-  step = @steps.pop_front() else panic("there's a step to undo")
-  @undo_count -= 1
-  release_all(edit list, step.removed)
-  @versions = proof_only(@versions[1..])
-  @hidden_values = proof_only(@hidden_values.filter((handle, _) => not step.removed.has(handle)))
+  farthest = if direction == :undo { @steps.pop_front() } else { @steps.pop_back() }
+  step = take farthest else panic("there's a step to forget")
+  if direction == :undo { @undo_count -= 1 }
+  lost = step.returning(direction)
+  release_all(edit list, lost)
+  @versions = proof_only(@versions[first_kept..first_kept + @steps.size + 1])
+  @hidden_values = proof_only(@hidden_values.filter((handle, _) => not lost.has(handle)))
 }
 
 fn release_all<T>(edit list: OrderList<T>, handles: Set<Handle<T>>) {

@@ -158,7 +158,7 @@ pub fn UndoList.undo(edit self) -> Bool {
   claim terminates
   claim never panics
 
-  had_step = @history.undo(edit @list)
+  had_step = @history.replay_nearest(edit @list, :undo)
   @size = @list.size
   had_step
 }
@@ -178,7 +178,7 @@ pub fn UndoList.redo(edit self) -> Bool {
   claim terminates
   claim never panics
 
-  had_step = @history.redo(edit @list)
+  had_step = @history.replay_nearest(edit @list, :redo)
   @size = @list.size
   had_step
 }
@@ -190,7 +190,7 @@ pub fn UndoList.clear_history(edit self) {
   claim every handle: Handle<T> { not @list.is_hidden(handle) }
   claim never panics
 
-  @history.clear(edit @list)
+  @history.forget_all(edit @list)
 }
 
 // Starts the list afresh. It removes every item, forgets every step, drops their values and gives
