@@ -2,7 +2,7 @@
 // is only here for its proofs, and the package's users can't import it.
 import ./orderlist { Handle, Order, OrderList, Place, UndoList }
 
-// A walk from the front meets every item, and comparing two agrees with where it met them.
+// A walk by `first` and `next` meets every item, in order from the front.
 pub fn walk(list: OrderList<Text>) -> List<Handle<Text>> {
   claim succeeds
   claim terminates
@@ -47,6 +47,7 @@ pub fn walk_values(list: OrderList<Text>) -> List<Text> {
   met
 }
 
+// Comparing two items agrees with where a walk meets them.
 pub fn compare_by_position(list: OrderList<Text>, i: Size, j: Size) -> Bool {
   require i < list.size and j < list.size
   claim succeeds and result == (i < j)
@@ -63,6 +64,7 @@ pub fn order_by_position(list: OrderList<Text>, i: Size, j: Size) -> Order {
   list.compare(met[i], met[j])
 }
 
+// What can be done to one item.
 pub type Change =
   | insert(Text, Place<Text>)
   | move(Handle<Text>, Place<Text>)
@@ -85,30 +87,39 @@ fn attempt(edit list: OrderList<Text>, change: Change) {
   }
 }
 
+// Whatever can be done to an OrderList.
+pub type Action = change(Change) | clear
+
+fn act(edit list: OrderList<Text>, action: Action) {
+  match action {
+    :change(change) => attempt(edit list, change)
+    :clear => list.clear()
+  }
+}
+
 // A removed item never comes back.
-pub fn remove_then_change(edit list: OrderList<Text>, handle: Handle<Text>, changes: [Change]) {
+pub fn remove_then_act(edit list: OrderList<Text>, handle: Handle<Text>, actions: [Action]) {
   claim succeeds == (old list).has(handle)
   claim not list.has(handle)
 
   _ = list.remove(handle)
-  for change in changes {
+  for action in actions {
     invariant list.has_expired(handle)
 
-    attempt(edit list, change)
+    act(edit list, action)
   }
 }
 
 // No item comes back once its list is cleared, however often it's changed and cleared again.
-// A change that's none stands for another clearing.
-pub fn clear_then_change(edit list: OrderList<Text>, handle: Handle<Text>, changes: [Change?]) {
+pub fn clear_then_act(edit list: OrderList<Text>, handle: Handle<Text>, actions: [Action]) {
   proved require list.has_issued(handle)
   claim not list.has(handle)
 
   list.clear()
-  for change in changes {
+  for action in actions {
     invariant list.has_expired(handle)
 
-    if change is some(made) { attempt(edit list, made) } else { list.clear() }
+    act(edit list, action)
   }
 }
 
@@ -289,9 +300,10 @@ pub fn change_then_undo(
   (undone, redone)
 }
 
-pub type Action = change(Change) | end_step | undo | redo | clear_history | clear
+// Whatever can be done to an UndoList.
+pub type UndoListAction = change(Change) | end_step | undo | redo | clear_history | clear
 
-fn act(edit list: UndoList<Text>, action: Action) {
+fn act_undoable(edit list: UndoList<Text>, action: UndoListAction) {
   claim every handle: Handle<Text> {
     if (old list).list.has_expired(handle) { list.list.has_expired(handle) }
   }
@@ -319,7 +331,7 @@ pub fn insert_then_act(
   edit list: UndoList<Text>,
   value: Text,
   place: Place<Text>,
-  actions: [Action],
+  actions: [UndoListAction],
 ) -> Text {
   claim if succeeds { result == value }
 
@@ -328,27 +340,26 @@ pub fn insert_then_act(
     invariant list.list.has_expired(handle) or list.value_even_if_hidden(handle) == some(value)
 
     if action is :change(:overwrite(other, _)) and other == handle { continue }
-    act(edit list, action)
+    act_undoable(edit list, action)
   }
 
   list.get(handle)
 }
 
 // A copy of `list` refuses the handle of an item that was out, however it's changed and cleared.
-// A change that's none stands for a clearing.
-pub fn snapshot_then_change(
+pub fn snapshot_then_act(
   list: UndoList<Text>,
   handle: Handle<Text>,
-  changes: [Change?],
+  actions: [Action],
 ) -> OrderList<Text> {
   proved require list.list.has_issued(handle) and not list.has(handle)
   claim not result.has(handle) and result.value_of(handle) is none
 
   var snapshot = copy list.list
-  for change in changes {
+  for action in actions {
     invariant snapshot.is_hidden(handle) or snapshot.has_expired(handle)
 
-    if change is some(made) { attempt(edit snapshot, made) } else { snapshot.clear() }
+    act(edit snapshot, action)
   }
 
   snapshot
