@@ -103,6 +103,7 @@ pub fn History.open_step(edit self, edit list: OrderList<T>) {
   if @is_step_open { return }
   @forget_undone(edit list)
   if @undo_count == @step_limit { @forget_farthest(edit list, :undo) }
+  prove @versions == (old self).past_after_edit()
   @free_spare_room()
   @push_step()
 }
@@ -192,6 +193,7 @@ pub inline fn History.replay_nearest(
 
   if @count(direction) == 0 { return false }
   edit step = @steps[if direction == :undo { @undo_count - 1 } else { @undo_count }]
+  prove step.outcome(direction.opposite()) == list.items by { cases direction }
   @hidden_values =
     proof_only(exchanged(@hidden_values, step.returning(direction), step.leaving(direction), list))
   list.replay(edit step, direction)
@@ -244,11 +246,13 @@ fn History.free_spare_room(edit self) {
 fn History.forget_undone(edit self, edit list: OrderList<T>) {
   proved require @hides_same_items_as(list)
   claim @hides_same_items_as(list) and list.has_only_released(old list)
-  claim @versions == (old @versions)[..@undo_count + 1] and @keeps_hidden_values(old self)
+  claim @present() == (old self).present() and @keeps_hidden_values(old self)
+  claim @versions == (old @versions)[..@undo_count + 1] and @undo_count == old @undo_count
 
   while @redo_count() > 0 {
     invariant @hides_same_items_as(list) and list.has_only_released(old list)
     invariant @versions.is_prefix_of(old @versions) and @keeps_hidden_values(old self)
+    invariant @undo_count == old @undo_count
     decreases @steps.size
 
     @forget_farthest(edit list, :redo)
@@ -258,19 +262,21 @@ fn History.forget_undone(edit self, edit list: OrderList<T>) {
 // Forgets the step that would be undone last, which is the oldest, or the one that would be redone
 // last, which is the newest.
 fn History.forget_farthest(edit self, edit list: OrderList<T>, direction: Direction) {
-  spec first_kept = Int(direction == :undo)
-
   proved require @hides_same_items_as(list) and @count(direction) > 0 and not @is_step_open
   claim @hides_same_items_as(list) and list.has_only_released(old list)
-  claim @versions == (old @versions)[first_kept..first_kept + old @steps.size]
-  claim @undo_count == old @undo_count - first_kept and @keeps_hidden_values(old self)
+  claim @present() == (old self).present() and @keeps_hidden_values(old self)
+  claim match direction {
+    :undo => @versions == (old @versions)[1..] and @undo_count == old @undo_count - 1
+    :redo => @versions == (old @versions)[..old @steps.size] and @undo_count == old @undo_count
+  }
 
   farthest = if direction == :undo { @steps.pop_front() } else { @steps.pop_back() }
   step = take farthest else panic("there's a step to forget")
   if direction == :undo { @undo_count -= 1 }
   lost = step.returning(direction)
   release_all(edit list, lost)
-  @versions = proof_only(@versions[first_kept..first_kept + @steps.size + 1])
+  @versions =
+    proof_only(if direction == :undo { @versions[1..] } else { @versions[..@steps.size + 1] })
   @hidden_values = proof_only(@hidden_values.filter((handle, _) => not lost.has(handle)))
 }
 

@@ -91,6 +91,10 @@ fn attempt(edit list: OrderList<Text>, change: Change) {
 pub type Action = change(Change) | clear
 
 fn act(edit list: OrderList<Text>, action: Action) {
+  claim every handle: Handle<Text> {
+    if (old list).has_expired(handle) { list.has_expired(handle) }
+  }
+
   match action {
     :change(change) => attempt(edit list, change)
     :clear => list.clear()

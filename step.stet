@@ -169,6 +169,12 @@ pub fn Step.leaving(self, direction: Direction) -> read Set<Handle<T>> {
 
 // The items that come back when the step is undone or redone.
 pub fn Step.returning(self, direction: Direction) -> read Set<Handle<T>> {
+  // The history's claims call this as its code does, so it's tied to the two orders here.
+  claim every handle: Handle<T> {
+    result.has(handle)
+      == (@outcome(direction).has(handle) and not @outcome(direction.opposite()).has(handle))
+  }
+
   match direction {
     :undo => @removed
     :redo => @inserted
